@@ -1,5 +1,6 @@
 // Helpers that several modules' tests share.
 import time { Date }
+import ./meters { Meter }
 import ./quantities { Volume }
 import ./readings { Period, Reading }
 
@@ -10,4 +11,15 @@ pub fn july() -> Period { Period { start: day(2), end: day(30) } }
 
 pub fn reading(meter: Str, number: Int, register: Volume) -> Reading {
   Reading { meter, date: day(number), register }
+}
+
+// Gives each meter an opening and a closing reading that differ by its volume.
+pub fn readings_of(volumes: [(Str, Volume)]) -> List<Reading> {
+  volumes.flat_map(((id, volume)) => [reading(id, 2, 5000), reading(id, 30, 5000 + volume)])
+}
+
+pub fn meter(id: Str, take submeters: List<Meter> = []) -> Meter { Meter { id, submeters } }
+
+pub fn tower_meter(id: Str, tower: Str, take submeters: List<Meter> = []) -> Meter {
+  Meter { id, tower: Text(tower), submeters }
 }

@@ -1,0 +1,124 @@
+// Traces water through a tree of meters, so that each drop is counted at just one of them: the
+// innermost that it passes through.
+import ./quantities { Volume, remainder, total_volume }
+import ./readings { Defect, Period, Reading, usage }
+
+// All the water that passes through a submeter also passes through its parent.
+pub data Meter {
+  id: Text,
+  // The tower whose water passes through this meter and through none of its submeters.
+  tower: Text? = none,
+  submeters: List<Meter> = [],
+}
+
+// Why a meter's share of the water is in doubt.
+pub type Fault =
+  | unread(Defect)
+  | below_submeters  // Its submeters show more than it does.
+  | above_parent     // It and its siblings show more than could have come through their parent.
+  | hidden_branch    // An unread submeter carries an unknown part of its water for another use.
+
+// One meter's row in the water balance.
+pub data Flow {
+  meter: Text,
+  depth: Size,  // This is 0 for the outermost meters.
+  tower: Text?,
+  metered: Volume?,
+  // The water that passed through this meter and through none of its submeters. If there's a fault,
+  // it's the least that the readings allow.
+  counted: Volume,
+  fault: Fault?,
+}
+
+// A meter with its volume. One that's unread is taken to pass just what its submeters do, so that
+// they're still checked against the meters above it.
+pub type Gauge {
+  pub readonly id: Text,
+  pub readonly volume: Volume,
+  pub readonly defect: Defect?,
+  tower: Text?,
+  submeters: List<Gauge>,
+}
+
+// Takes each meter's readings by its id.
+pub fn gauge(meter: Meter, logs: Map<Text, List<Reading>>, period: Period) -> Gauge {
+  submeters = meter.submeters.map(submeter => gauge(submeter, logs, period))
+  match usage(logs.get(meter.id) else [], period) {
+    :measured(volume) => Gauge { id: meter.id, volume, defect: none, tower: meter.tower, submeters }
+    :unread(defect) => {
+      volume = total_volume(submeters.map(submeter => submeter.volume))
+      Gauge { id: meter.id, volume, defect, tower: meter.tower, submeters }
+    }
+  }
+}
+
+// Returns a row for each meter, with every parent before its submeters.
+pub fn trace(outermost: [Gauge]) -> List<Flow> {
+  // Water is counted once: never more than the outermost meters show, whatever the readings are,
+  // and exactly that much if none is in doubt.
+  claim if succeeds { counted(result) <= shown(outermost) }
+  claim if succeeds and is_faultless(result) { counted(result) == shown(outermost) }
+
+  trace_siblings(outermost, 0, 0)
+}
+
+pub spec fn counted(flows: [Flow]) -> Int { flows.sum(flow => flow.counted.units) }
+pub spec fn shown(gauges: [Gauge]) -> Int { gauges.sum(each => each.volume.units) }
+
+pub spec fn is_faultless(flows: [Flow]) -> Bool {
+  every flow in flows { flow.fault is none }
+}
+
+// Together these meters show `overrun` more than can have reached them. Any one of them could be
+// the one that's wrong, so each is only trusted for its volume less the whole overrun.
+fn trace_siblings(siblings: [Gauge], overrun: Volume, depth: Size) -> List<Flow> {
+  claim if succeeds { counted(result) <= max(shown(siblings) - overrun.units, 0) }
+  claim if succeeds and overrun == 0 and is_faultless(result) { counted(result) == shown(siblings) }
+
+  var flows = List<Flow>()
+  for at, each in siblings {
+    invariant counted(flows) <= max(shown(siblings[..at]) - overrun.units, 0)
+    invariant if overrun == 0 and is_faultless(flows) { counted(flows) == shown(siblings[..at]) }
+
+    flows.append(each.trace(remainder(each.volume, overrun), depth))
+  }
+
+  flows
+}
+
+// `trusted` is the part of this meter's volume that the meters above it leave room for.
+fn Gauge.trace(self, trusted: Volume, depth: Size) -> List<Flow> {
+  claim if succeeds { counted(result) <= trusted.units }
+  claim if succeeds and is_faultless(result) { counted(result) == trusted.units }
+
+  submetered = total_volume(@submeters.map(submeter => submeter.volume))
+  has_hidden_branch = @submeters.any(submeter => submeter.may_divert_from(@tower))
+  fault: Fault? = if @defect is some(defect) {
+    :unread(defect)
+  } else if submetered > @volume {
+    :below_submeters
+  } else if trusted < @volume {
+    :above_parent
+  } else if has_hidden_branch {
+    :hidden_branch
+  } else {
+    none
+  }
+
+  flow = Flow {
+    meter: @id,
+    depth,
+    tower: @tower,
+    metered: if @defect is none { @volume } else { none },
+    counted: if has_hidden_branch { 0 } else { remainder(trusted, submetered) },
+    fault,
+  }
+
+  [flow] + trace_siblings(@submeters, remainder(submetered, trusted), depth + 1)
+}
+
+// Says whether water could pass through here unmeasured, for some use other than `tower`.
+fn Gauge.may_divert_from(self, tower: Text?) -> Bool {
+  @defect is not none
+    and (@tower != tower or @submeters.any(submeter => submeter.may_divert_from(tower)))
+}
