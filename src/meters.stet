@@ -30,6 +30,8 @@ pub data Flow {
   fault: Fault?,
 }
 
+pub fn Flow.serves(self, tower: Str) -> Bool { @tower is some(name) and name == tower }
+
 // A meter with its volume. One that's unread is taken to pass just what its submeters do, so that
 // they're still checked against the meters above it.
 pub type Gauge {

@@ -5,6 +5,8 @@ pub type Volume = Quantity where it >= 0
 
 pub type Quantity = Decimal(3)
 
+pub type Percent = Decimal(2) where 0 <= it <= 100
+
 // A result doesn't fit in 64 bits, as about 9 * 10^15 units of water wouldn't.
 pub data TooLarge {}
 

@@ -1,0 +1,94 @@
+// Balances a tower's intake against its drainage, and determines its evaporation credit.
+import ./meters { Fault, Flow }
+import ./quantities { Percent, Volume, remainder, total_volume }
+
+// Why a tower gets the fallback credit.
+pub type Problem =
+  | no_intake_meter
+  | no_drain_meter
+  | drained_more_than_intake
+  | faulty_meter(FaultyMeter)
+
+pub data FaultyMeter { meter: Text, fault: Fault }
+
+pub type TowerBalance {
+  pub readonly tower: Text,
+  // Where a meter is in doubt, these two are the least that the readings allow.
+  pub readonly intake: Volume,
+  pub readonly drainage: Volume,
+  // The water that isn't charged for as sewage.
+  pub readonly credit: Volume,
+  // The water that strength surcharges are charged on.
+  pub readonly discharge: Volume,
+  // If there are any, the credit is the tariff's fallback.
+  pub readonly problems: List<Problem>,
+}
+  // A tower is never credited with more water than entered it.
+  claim @credit <= @intake
+
+// Takes the rows of all the site's supply meters and drain meters.
+pub fn balance(tower: Str, supply: [Flow], drains: [Flow], fallback: Percent) -> TowerBalance {
+  claim if succeeds {
+    result.tower == tower
+      and result.intake.units == water_of(tower, supply)
+      and result.drainage.units == water_of(tower, drains)
+  }
+
+  // A tower has no problems just when both sides are soundly metered and they can both be true.
+  claim if succeeds {
+    result.problems.is_empty()
+      == (is_metered(tower, supply)
+        and is_metered(tower, drains)
+        and result.drainage <= result.intake)
+  }
+
+  claim if succeeds { result.follows_credit_rule(fallback) }
+  claim if succeeds and is_metered(tower, drains) { result.discharge == result.drainage }
+
+  inlets = supply.filter(flow => flow.serves(tower))
+  outlets = drains.filter(flow => flow.serves(tower))
+  intake = total_volume(inlets.map(flow => flow.counted))
+  drainage = total_volume(outlets.map(flow => flow.counted))
+
+  intake_problems = problems_with(inlets, :no_intake_meter)
+  drain_problems = problems_with(outlets, :no_drain_meter)
+  var problems = intake_problems + drain_problems
+  if problems.is_empty() and drainage > intake { problems.push(:drained_more_than_intake) }
+
+  credit = if problems.is_empty() { intake - drainage } else { fallback_credit(intake, fallback) }
+
+  // An unread drain meter mustn't erase the surcharge, so what isn't credited counts as discharged.
+  discharge = if drain_problems.is_empty() { drainage } else { max(drainage, intake - credit) }
+  TowerBalance { tower, intake, drainage, credit, discharge, problems }
+}
+
+fn problems_with(side: [Flow], take if_unmetered: Problem) -> List<Problem> {
+  claim result.is_empty() == (side.size > 0 and every flow in side { flow.fault is none })
+
+  if side.is_empty() { return [if_unmetered] }
+  side.filter_map(flow => :faulty_meter(FaultyMeter { meter: flow.meter, fault: try flow.fault }))
+}
+
+fn fallback_credit(intake: Volume, share: Percent) -> Volume {
+  intake.mul_div(share.units, 10_000, :down) else never
+}
+
+pub spec fn water_of(tower: Str, flows: [Flow]) -> Int {
+  flows.sum(flow => if flow.serves(tower) { flow.counted.units } else { 0 })
+}
+
+// The tower has a meter among these, and none of its meters here is in doubt.
+pub spec fn is_metered(tower: Str, flows: [Flow]) -> Bool {
+  (any flow in flows { flow.serves(tower) }) and every flow in flows {
+    if flow.serves(tower) { flow.fault is none }
+  }
+}
+
+// A sound tower is credited with what didn't drain, and any other with the fallback, rounded down.
+pub spec fn TowerBalance.follows_credit_rule(self, fallback: Percent) -> Bool {
+  if @problems.is_empty() {
+    @credit.units == @intake.units - @drainage.units
+  } else {
+    @credit.units == @intake.units * fallback.units / 10_000
+  }
+}

@@ -1,0 +1,50 @@
+fn flow(meter: Str, tower: Str, counted: Volume, fault: Fault? = none) -> Flow {
+  Flow { meter, depth: 0, tower: Text(tower), metered: counted, counted, fault }
+}
+
+fn tower_a(supply: [Flow], drains: [Flow]) -> TowerBalance { balance("A", supply, drains, 25) }
+
+test "the credit is the tower's own intake less its own drainage" {
+  supply = [flow("in-1", "A", 600), flow("in-2", "A", 400), flow("other", "B", 5, :above_parent)]
+  tower = tower_a(supply, [flow("out", "A", 200), flow("other-out", "B", 70)])
+  expect (tower.intake, tower.drainage, tower.credit, tower.discharge) == (1000, 200, 800, 200)
+  expect tower.problems == []
+}
+
+test "a tower may drain all of its intake or none, but no more" {
+  supply = [flow("in", "A", 100)]
+  expect tower_a(supply, [flow("out", "A", 0)]).credit == 100
+  expect tower_a(supply, [flow("out", "A", 100)]).credit == 0
+
+  tower = tower_a(supply, [flow("out", "A", 100.001)])
+  expect tower.problems == [:drained_more_than_intake]
+  expect (tower.credit, tower.discharge) == (25, 100.001)
+}
+
+test "without sound drain readings, a tower gets the fallback and discharges the rest" {
+  supply = [flow("in", "A", 100)]
+  unmetered = tower_a(supply, [])
+  expect (unmetered.credit, unmetered.discharge) == (25, 75)
+  expect unmetered.problems == [:no_drain_meter]
+
+  faulty = tower_a(supply, [flow("out", "A", 10, :above_parent)])
+  expect (faulty.credit, faulty.discharge) == (25, 75)
+  expect faulty.problems == [:faulty_meter(FaultyMeter { meter: "out", fault: :above_parent })]
+
+  expect tower_a(supply, [flow("out", "A", 90, :above_parent)]).discharge == 90
+}
+
+test "with its intake in doubt, a tower gets the fallback on what's confirmed" {
+  drains = [flow("out", "A", 10)]
+  tower = tower_a([flow("in-1", "A", 60), flow("in-2", "A", 0, :hidden_branch)], drains)
+  expect (tower.credit, tower.discharge) == (15, 10)
+
+  unmetered = tower_a([], drains)
+  expect (unmetered.credit, unmetered.discharge) == (0, 10)
+  expect unmetered.problems == [:no_intake_meter]
+}
+
+test "the fallback is rounded down" {
+  expect balance("A", [flow("in", "A", 0.019)], [], 10).credit == 0.001
+  expect balance("A", [flow("in", "A", 7)], [], 100).credit == 7
+}
