@@ -3,6 +3,7 @@ import time { Date }
 import ./meters { Meter }
 import ./quantities { Volume }
 import ./readings { Period, Reading }
+import ./site { Site }
 
 pub fn day(number: Int) -> Date { Date.of(2026, 7, number) else panic("July has that day") }
 
@@ -22,4 +23,27 @@ pub fn meter(id: Str, take submeters: List<Meter> = []) -> Meter { Meter { id, s
 
 pub fn tower_meter(id: Str, tower: Str, take submeters: List<Meter> = []) -> Meter {
   Meter { id, tower: Text(tower), submeters }
+}
+
+// Tower A takes in 600 and drains 150. Tower B is fed through A's meter, takes in 300 and
+// drains 100.
+pub fn two_towers() -> Site {
+  Site {
+    name: "Test site",
+    period: july(),
+    towers: ["A", "B"],
+    supply_meters: [meter("main", [tower_meter("a-in", "A", [tower_meter("b-in", "B")])])],
+    drain_meters: [tower_meter("a-out", "A"), tower_meter("b-out", "B")],
+    readings: readings_of([
+      ("main", 1000),
+      ("a-in", 900),
+      ("b-in", 300),
+      ("a-out", 150),
+      ("b-out", 100),
+    ]),
+  }
+}
+
+pub fn without_readings(take site: Site, meter_id: Str) -> Site {
+  Site { ..site, readings: site.readings.filter(each => each.meter != meter_id) }
 }

@@ -11,6 +11,10 @@ pub data Reading { meter: Text, date: Date, register: Volume }
 // Why a meter's readings don't give a volume, and the date to look at.
 pub data Defect { kind: DefectKind, date: Date }
 
+pub Defect is Shown {
+  fn text(self) -> Text { "{@kind.description} on {@date}" }
+}
+
 pub table DefectKind | description: Str {
   missing            | "has no reading"
   conflicting        | "has different readings"

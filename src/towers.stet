@@ -28,20 +28,7 @@ pub type TowerBalance {
 
 // Takes the rows of all the site's supply meters and drain meters.
 pub fn balance(tower: Str, supply: [Flow], drains: [Flow], fallback: Percent) -> TowerBalance {
-  claim if succeeds {
-    result.tower == tower
-      and result.intake.units == water_of(tower, supply)
-      and result.drainage.units == water_of(tower, drains)
-  }
-
-  // A tower has no problems just when both sides are soundly metered and they can both be true.
-  claim if succeeds {
-    result.problems.is_empty()
-      == (is_metered(tower, supply)
-        and is_metered(tower, drains)
-        and result.drainage <= result.intake)
-  }
-
+  claim if succeeds { result.is_balance_of(tower, supply, drains) }
   claim if succeeds { result.follows_credit_rule(fallback) }
   claim if succeeds and is_metered(tower, drains) { result.discharge == result.drainage }
 
@@ -82,6 +69,16 @@ pub spec fn is_metered(tower: Str, flows: [Flow]) -> Bool {
   (any flow in flows { flow.serves(tower) }) and every flow in flows {
     if flow.serves(tower) { flow.fault is none }
   }
+}
+
+// It holds the water of the tower's own meters, and has no problems just when both sides are
+// soundly metered and can both be true.
+pub spec fn TowerBalance.is_balance_of(self, tower: Str, supply: [Flow], drains: [Flow]) -> Bool {
+  is_sound = is_metered(tower, supply) and is_metered(tower, drains) and @drainage <= @intake
+  @tower == tower
+    and @intake.units == water_of(tower, supply)
+    and @drainage.units == water_of(tower, drains)
+    and @problems.is_empty() == is_sound
 }
 
 // A sound tower is credited with what didn't drain, and any other with the fallback, rounded down.

@@ -1,0 +1,80 @@
+// What the engineers supply about a site, and the mistakes in it that no bill can be made from.
+import ./meters { Meter }
+import ./readings { Defect, Period, Reading }
+
+pub data Site {
+  name: Text,
+  period: Period,
+  towers: List<Text> = [],
+  // The outermost of these are the utility's meters, which the bill is based on.
+  supply_meters: List<Meter>,
+  // Here a parent is downstream of its submeters, as on a drain that several towers share.
+  drain_meters: List<Meter> = [],
+  readings: List<Reading> = [],
+}
+
+pub type SiteError =
+  | no_supply_meter
+  | duplicate_tower(Text)
+  | duplicate_meter(Text)
+  | unknown_tower(Text)
+  | unknown_meter(Text)
+  | utility_meter_unread(Text, Defect)
+
+SiteError is Shown {
+  fn text(self) -> Text {
+    match self {
+      :no_supply_meter => "the site has no supply meter"
+      :duplicate_tower(id) => "tower {id} is listed twice"
+      :duplicate_meter(id) => "meter {id} is listed twice"
+      :unknown_tower(id) => "tower {id} isn't among the site's towers"
+      :unknown_meter(id) => "there's a reading for meter {id}, which isn't among the site's meters"
+      :utility_meter_unread(id, defect) => "the utility's meter {id} {defect}"
+    }
+  }
+}
+
+// Fails unless every id names exactly one thing. A repeated id would count the same water twice,
+// and a misspelled one would silently cost a tower its credit.
+pub fn Site.check(self) {
+  claim if succeeds { are_distinct(@towers) }
+
+  if @supply_meters.is_empty() { fail SiteError.no_supply_meter }
+  if first_repeated(@towers) is some(id) { fail SiteError.duplicate_tower(id) }
+
+  tower_ids = Set.of(@towers)
+  var meter_ids = Set<Text>()
+  check_meters(@supply_meters, tower_ids, edit meter_ids)
+  check_meters(@drain_meters, tower_ids, edit meter_ids)
+  for reading in @readings {
+    if not meter_ids.has(reading.meter) { fail SiteError.unknown_meter(reading.meter) }
+  }
+}
+
+fn check_meters(meters: [Meter], tower_ids: Set<Text>, edit meter_ids: Set<Text>) {
+  for meter in meters {
+    if meter_ids.has(meter.id) { fail SiteError.duplicate_meter(meter.id) }
+    meter_ids.add(meter.id)
+    if meter.tower is some(id) and not tower_ids.has(id) { fail SiteError.unknown_tower(id) }
+    check_meters(meter.submeters, tower_ids, edit meter_ids)
+  }
+}
+
+pub spec fn are_distinct(ids: [Text]) -> Bool {
+  every later in 0..ids.size { not ids[..later].has(ids[later]) }
+}
+
+fn first_repeated(ids: [Text]) -> Text? {
+  claim if result is none { are_distinct(ids) }
+
+  var seen = Set<Text>()
+  for at, id in ids {
+    invariant are_distinct(ids[..at])
+    invariant every earlier in ids[..at] { seen.has(earlier) }
+
+    if seen.has(id) { return id }
+    seen.add(id)
+  }
+
+  none
+}

@@ -1,0 +1,43 @@
+import ./fixtures { day, meter, readings_of, tower_meter, two_towers, without_readings }
+import ./readings { Defect }
+
+fn credits(site: Site) -> List<Volume> { balance(site, 20).towers.map(tower => tower.credit) }
+
+test "water that reaches one tower through another's meter is credited once" {
+  water = balance(two_towers(), 20)
+  expect water.supplied == 1000
+  expect water.towers.map(tower => (tower.intake, tower.credit)) == [(600, 450), (300, 200)]
+  expect water.credited() == 650
+}
+
+test "an unread meter costs only the towers that depend on it" {
+  expect credits(without_readings(two_towers(), "a-out")) == [120, 200]
+  expect credits(without_readings(two_towers(), "a-in")) == [0, 200]
+
+  // Any of the water that passed A's meter could have gone to B.
+  expect credits(without_readings(two_towers(), "b-in")) == [0, 0]
+}
+
+test "a shared drain that shows less than its branches contradicts them both" {
+  var site = two_towers()
+  site.drain_meters = [meter("outfall", site.drain_meters)]
+  expect credits(site) == [450, 200]
+
+  site.readings.append(readings_of([("outfall", 249)]))
+  expect credits(site) == [120, 60]
+}
+
+test "the supply is the sum of the utility's meters" {
+  var site = two_towers()
+  site.supply_meters.push(tower_meter("second-main", "B"))
+  site.readings.append(readings_of([("second-main", 50)]))
+  expect balance(site, 20).supplied == 1050
+  expect credits(site) == [450, 250]
+}
+
+test "there's no balance without the utility's readings" {
+  expect balance(without_readings(two_towers(), "main"), 20) fails SiteError.utility_meter_unread(
+    "main",
+    Defect { kind: :missing, date: day(2) },
+  )
+}
