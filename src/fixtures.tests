@@ -4,6 +4,7 @@ import ./meters { Meter }
 import ./quantities { Volume }
 import ./readings { Period, Reading }
 import ./site { Site }
+import ./tariff { Block, FixedCharge, Tariff }
 
 pub fn day(number: Int) -> Date { Date.of(2026, 7, number) else panic("July has that day") }
 
@@ -46,4 +47,15 @@ pub fn two_towers() -> Site {
 
 pub fn without_readings(take site: Site, meter_id: Str) -> Site {
   Site { ..site, readings: site.readings.filter(each => each.meter != meter_id) }
+}
+
+pub fn city_tariff() -> Tariff {
+  Tariff {
+    name: "Test tariff",
+    units: :m3,
+    fixed_charges: [FixedCharge { name: "Service", amount: 50 }],
+    water_blocks: [Block { above: 0, rate: 1 }, Block { above: 400, rate: 1.5 }],
+    sewer_rate: 2,
+    fallback_credit_percent: 20,
+  }
 }

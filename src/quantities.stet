@@ -5,6 +5,13 @@ pub type Volume = Quantity where it >= 0
 
 pub type Quantity = Decimal(3)
 
+pub type Money = Decimal(2)
+
+// The price of one unit.
+pub type Rate = Price where it >= 0
+
+pub type Price = Decimal(6)
+
 pub type Percent = Decimal(2) where 0 <= it <= 100
 
 // A result doesn't fit in 64 bits, as about 9 * 10^15 units of water wouldn't.
