@@ -1,5 +1,5 @@
 // Prices each part of a bill.
-import ./lines { Line, cents_of, steps_per_cent }
+import ./lines { Line, cents_of, credited_by, steps_per_cent }
 import ./quantities { Price, Rate, TooLarge, Volume }
 import ./tariff { Blocks, FixedCharge }
 import ./towers { TowerBalance }
@@ -43,11 +43,14 @@ pub fn sewer_lines(water: WaterBalance, rate: Rate) -> List<Line> {
       and every at in 0..water.towers.size { is_credit_for(result[1 + at], water.towers[at], rate) }
   }
 
+  claim if succeeds { credited_by(result) == water.credited().units }
+
   // The credits never come to more than the sewer charge.
   claim if succeeds { cents_of(result) >= 0 }
 
   var credits = List<Line>()
   for at, tower in water.towers {
+    invariant credited_by(credits) == water.towers[..at].sum(each => each.credit.units)
     invariant -cents_of(credits) * steps_per_cent
       <= water.towers[..at].sum(each => each.credit.units) * rate.units
 

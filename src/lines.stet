@@ -20,6 +20,7 @@ pub type Line {
 }
   // A line is its quantity times its rate, to the nearest cent, or rounded down for a credit.
   claim @quantity >= 0
+  claim @kind.is_credit or @amount >= 0
   claim @amount.units
     == if @kind.is_credit {
       -(@quantity.units * @rate.units / steps_per_cent)
@@ -57,3 +58,11 @@ pub fn total(lines: [Line]) -> Money {
 }
 
 pub spec fn cents_of(lines: [Line]) -> Int { lines.sum(line => line.amount.units) }
+
+pub spec fn quantity_of(lines: [Line], kind: Kind) -> Int {
+  lines.sum(line => if line.kind == kind { line.quantity.units } else { 0 })
+}
+
+pub spec fn credited_by(lines: [Line]) -> Int {
+  lines.sum(line => if line.kind.is_credit { line.quantity.units } else { 0 })
+}

@@ -1,0 +1,53 @@
+// The library's entry point: `calculate` turns a site and a tariff into an itemized bill.
+import ./charges
+import ./lines { Line, cents_of, credited_by, quantity_of }
+import ./quantities { Money }
+import ./readings { Period }
+import ./site { Site }
+import ./tariff { Tariff, Units }
+import ./water { WaterBalance }
+
+pub type Bill {
+  pub readonly site: Text,
+  pub readonly tariff: Text,
+  pub readonly period: Period,
+  pub readonly units: Units,
+  pub readonly lines: List<Line>,
+  pub readonly total: Money,
+  pub readonly water_balance: WaterBalance,
+}
+  // The bill adds up, and the utility never ends up paying the site.
+  claim @total.units == cents_of(@lines)
+  claim @total >= 0
+
+// Fails with a SiteError if the site can't be billed, or with TooLarge.
+pub fn calculate(site: Site, tariff: Tariff) -> Bill {
+  claim if succeeds {
+    result.water_balance.follows_credit_rules(site.towers, tariff.fallback_credit_percent)
+  }
+
+  // The lines charge for the supply once as water and once as sewage, and credit what the towers
+  // earned.
+  claim if succeeds {
+    quantity_of(result.lines, :water) == result.water_balance.supplied.units
+      and quantity_of(result.lines, :sewer) == result.water_balance.supplied.units
+      and credited_by(result.lines) == result.water_balance.credited().units
+  }
+
+  water_balance = water.balance(site, tariff.fallback_credit_percent)
+  fixed = tariff.fixed_charges.map(charge => charges.fixed_line(charge))
+  supply = charges.water_lines(water_balance.supplied, tariff.water_blocks)
+  sewer = charges.sewer_lines(water_balance, tariff.sewer_rate)
+  prove cents_of(fixed) >= 0 and cents_of(supply) >= 0
+  all_lines = fixed + supply + sewer
+
+  Bill {
+    site: site.name,
+    tariff: tariff.name,
+    period: site.period,
+    units: tariff.units,
+    total: lines.total(all_lines),
+    lines: all_lines,
+    water_balance,
+  }
+}

@@ -1,0 +1,40 @@
+import ./fixtures { city_tariff, meter, readings_of, tower_meter, two_towers }
+
+fn itemized(bill: Bill) -> List<Text> {
+  bill.lines.map(line => "{line.kind.name} {line.subject}: {line.amount}")
+}
+
+test "a bill has every charge and credit, and their total" {
+  bill = calculate(two_towers(), city_tariff())
+  expect itemized(bill) == [
+    "fixed Service: 50.00",
+    "water block 1: 400.00",
+    "water block 2: 900.00",
+    "sewer all water supplied: 2000.00",
+    "evaporation_credit tower A: -900.00",
+    "evaporation_credit tower B: -400.00",
+  ]
+  expect bill.total == 2050
+}
+
+test "a site with no towers pays sewer rates on all of its water" {
+  site = Site {
+    name: "Office",
+    period: fixtures.july(),
+    supply_meters: [meter("main")],
+    readings: readings_of([("main", 100)]),
+  }
+
+  expect calculate(site, city_tariff()).total == 50 + 100 + 200
+}
+
+test "rounding can't make the credits exceed the sewer charge" {
+  site = Site {
+    ..two_towers(),
+    supply_meters: [meter("main", [tower_meter("a-in", "A"), tower_meter("b-in", "B")])],
+    readings: readings_of([("main", 2), ("a-in", 1), ("b-in", 1), ("a-out", 0), ("b-out", 0)]),
+  }
+
+  bill = calculate(site, Tariff { ..city_tariff(), sewer_rate: 0.015 })
+  expect bill.lines.last_items(3).map(line => line.amount) == [0.03, -0.01, -0.01]
+}
