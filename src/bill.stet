@@ -4,6 +4,7 @@ import ./lines { Line, cents_of, credited_by, quantity_of }
 import ./quantities { Money }
 import ./readings { Period }
 import ./site { Site }
+import ./strength { Strength }
 import ./tariff { Tariff, Units }
 import ./water { WaterBalance }
 
@@ -15,6 +16,9 @@ pub type Bill {
   pub readonly lines: List<Line>,
   pub readonly total: Money,
   pub readonly water_balance: WaterBalance,
+  pub readonly strengths: List<Strength>,
+  // Substances that were sampled in the period, and that the tariff has no limit for.
+  pub readonly unlimited_substances: List<Text>,
 }
   // The bill adds up, and the utility never ends up paying the site.
   claim @total.units == cents_of(@lines)
@@ -34,12 +38,22 @@ pub fn calculate(site: Site, tariff: Tariff) -> Bill {
       and credited_by(result.lines) == result.water_balance.credited().units
   }
 
+  // The lines surcharge the excess, and nothing else.
+  claim if succeeds {
+    quantity_of(result.lines, :surcharge) == result.strengths.sum(each => each.excess_mass.units)
+  }
+
   water_balance = water.balance(site, tariff.fallback_credit_percent)
+  samples = site.samples.filter(sample => site.period.has_sample_date(sample.date))
+  strengths =
+    strength.assess_all(water_balance.towers, samples, tariff.strength_limits, tariff.units)
+
   fixed = tariff.fixed_charges.map(charge => charges.fixed_line(charge))
   supply = charges.water_lines(water_balance.supplied, tariff.water_blocks)
   sewer = charges.sewer_lines(water_balance, tariff.sewer_rate)
-  prove cents_of(fixed) >= 0 and cents_of(supply) >= 0
-  all_lines = fixed + supply + sewer
+  surcharges = charges.surcharge_lines(strengths)
+  prove cents_of(fixed) >= 0 and cents_of(supply) >= 0 and cents_of(surcharges) >= 0
+  all_lines = fixed + supply + sewer + surcharges
 
   Bill {
     site: site.name,
@@ -49,5 +63,7 @@ pub fn calculate(site: Site, tariff: Tariff) -> Bill {
     total: lines.total(all_lines),
     lines: all_lines,
     water_balance,
+    strengths,
+    unlimited_substances: strength.unlimited_substances(samples, tariff.strength_limits),
   }
 }

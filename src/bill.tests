@@ -1,4 +1,4 @@
-import ./fixtures { city_tariff, meter, readings_of, tower_meter, two_towers }
+import ./fixtures { city_tariff, meter, readings_of, sample, tower_meter, two_towers }
 
 fn itemized(bill: Bill) -> List<Text> {
   bill.lines.map(line => "{line.kind.name} {line.subject}: {line.amount}")
@@ -37,4 +37,20 @@ test "rounding can't make the credits exceed the sewer charge" {
 
   bill = calculate(site, Tariff { ..city_tariff(), sewer_rate: 0.015 })
   expect bill.lines.last_items(3).map(line => line.amount) == [0.03, -0.01, -0.01]
+}
+
+test "each tower is surcharged on its own samples of the limited substance" {
+  samples = [sample("A", 9, "TDS", 3000), sample("A", 9, "tds", 9000), sample("B", 9, "TDS", 400)]
+
+  bill = calculate(Site { ..two_towers(), samples }, city_tariff())
+  expect itemized(bill)[6..] == ["surcharge tower A, TDS: 150.00"]
+  expect bill.total == 2200
+  expect bill.unlimited_substances == ["tds"]
+}
+
+test "a period has the samples from its first day up to, but not including, its last" {
+  samples =
+    [1, 2, 29, 30].map(number => sample("A", number, "TDS", quantities.Concentration(number)))
+  bill = calculate(Site { ..two_towers(), samples }, city_tariff())
+  expect bill.strengths.map(each => each.samples_mg_per_l) == [[2, 29], []]
 }

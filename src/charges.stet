@@ -1,6 +1,7 @@
 // Prices each part of a bill.
 import ./lines { Line, cents_of, credited_by, steps_per_cent }
 import ./quantities { Price, Rate, TooLarge, Volume }
+import ./strength { Strength }
 import ./tariff { Blocks, FixedCharge }
 import ./towers { TowerBalance }
 import ./water { WaterBalance }
@@ -68,4 +69,24 @@ fn credit_line(tower: TowerBalance, rate: Rate) -> Line {
 
 pub spec fn is_credit_for(line: Line, tower: TowerBalance, rate: Rate) -> Bool {
   line.kind.is_credit and line.quantity == tower.credit and line.rate == rate
+}
+
+// Returns a line for each tower and substance with an excess.
+pub fn surcharge_lines(strengths: [Strength]) -> List<Line> {
+  claim if succeeds {
+    every line in result { line.kind == :surcharge }
+  }
+
+  claim if succeeds {
+    result.sum(line => line.quantity.units) == strengths.sum(each => each.excess_mass.units)
+  }
+
+  var charged = List<Line>()
+  for each in strengths {
+    if each.excess_mass == 0 { continue }
+    subject = "tower {each.tower}, {each.limit.substance}"
+    charged.push(Line(:surcharge, subject, each.excess_mass, each.limit.rate))
+  }
+
+  charged
 }

@@ -1,10 +1,11 @@
 // Helpers that several modules' tests share.
 import time { Date }
 import ./meters { Meter }
-import ./quantities { Volume }
+import ./quantities { Concentration, Volume }
 import ./readings { Period, Reading }
 import ./site { Site }
-import ./tariff { Block, FixedCharge, Tariff }
+import ./strength { Sample }
+import ./tariff { Block, FixedCharge, Limit, Tariff }
 
 pub fn day(number: Int) -> Date { Date.of(2026, 7, number) else panic("July has that day") }
 
@@ -57,5 +58,10 @@ pub fn city_tariff() -> Tariff {
     water_blocks: [Block { above: 0, rate: 1 }, Block { above: 400, rate: 1.5 }],
     sewer_rate: 2,
     fallback_credit_percent: 20,
+    strength_limits: [Limit { substance: "TDS", mg_per_l: 1000, rate: 0.5 }],
   }
+}
+
+pub fn sample(tower: Str, number: Int, substance: Str, mg_per_l: Concentration) -> Sample {
+  Sample { tower, date: day(number), substance, mg_per_l }
 }

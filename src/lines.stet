@@ -7,6 +7,7 @@ pub table Kind       | is_credit: Bool {
   sewer              | false
   evaporation_credit | true
   fallback_credit    | true
+  surcharge          | false
 }
 
 pub type Line {

@@ -3,6 +3,9 @@
 // An amount of water, in the unit that the tariff names.
 pub type Volume = Quantity where it >= 0
 
+// An amount of dissolved material, in the unit that goes with the tariff's unit of volume.
+pub type Mass = Quantity where it >= 0
+
 pub type Quantity = Decimal(3)
 
 pub type Money = Decimal(2)
@@ -11,6 +14,9 @@ pub type Money = Decimal(2)
 pub type Rate = Price where it >= 0
 
 pub type Price = Decimal(6)
+
+// In milligrams per liter.
+pub type Concentration = Decimal(4) where it >= 0
 
 pub type Percent = Decimal(2) where 0 <= it <= 100
 

@@ -25,6 +25,9 @@ pub type Usage = measured(Volume) | unread(Defect)
 
 pub fn Period.has_reading(self, reading: Reading) -> Bool { @start <= reading.date <= @end }
 
+// A sample on the day that two periods share belongs to the later one, so it's only billed once.
+pub fn Period.has_sample_date(self, date: Date) -> Bool { @start <= date < @end }
+
 // Takes the readings of one meter, in any order. Those outside the period are ignored.
 pub fn usage(readings: [Reading], period: Period) -> Usage {
   // A volume is always the difference between real readings on the period's first and last dates.

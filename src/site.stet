@@ -1,6 +1,7 @@
 // What the engineers supply about a site, and the mistakes in it that no bill can be made from.
 import ./meters { Meter }
 import ./readings { Defect, Period, Reading }
+import ./strength { Sample }
 
 pub data Site {
   name: Text,
@@ -11,6 +12,7 @@ pub data Site {
   // Here a parent is downstream of its submeters, as on a drain that several towers share.
   drain_meters: List<Meter> = [],
   readings: List<Reading> = [],
+  samples: List<Sample> = [],
 }
 
 pub type SiteError =
@@ -48,6 +50,10 @@ pub fn Site.check(self) {
   check_meters(@drain_meters, tower_ids, edit meter_ids)
   for reading in @readings {
     if not meter_ids.has(reading.meter) { fail SiteError.unknown_meter(reading.meter) }
+  }
+
+  for sample in @samples {
+    if not tower_ids.has(sample.tower) { fail SiteError.unknown_tower(sample.tower) }
   }
 }
 

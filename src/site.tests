@@ -1,4 +1,4 @@
-import ./fixtures { meter, reading, tower_meter, two_towers }
+import ./fixtures { meter, reading, sample, tower_meter, two_towers }
 
 test "a site whose ids are all in order is accepted" { two_towers().check() }
 
@@ -22,5 +22,11 @@ test "a meter can't name an unknown tower, nor a reading an unknown meter" {
 
   expect Site { ..two_towers(), readings: [reading("mian", 2, 0)] }.check() fails :unknown_meter(
     "mian"
+  )
+}
+
+test "a sample can't name an unknown tower" {
+  expect Site { ..two_towers(), samples: [sample("C", 9, "TDS", 1)] }.check() fails :unknown_tower(
+    "C"
   )
 }

@@ -1,5 +1,5 @@
 // The utility's prices.
-import ./quantities { Money, Percent, Rate, Volume }
+import ./quantities { Concentration, Money, Percent, Rate, Volume }
 
 pub data Tariff {
   name: Text,
@@ -9,11 +9,17 @@ pub data Tariff {
   sewer_rate: Rate,
   // The share of its intake that a tower with missing or contradictory readings is credited with.
   fallback_credit_percent: Percent,
+  strength_limits: Limits = [],
 }
 
 // The unit of every reading and every rate: cubic meters, thousands of US gallons, or hundreds of
-// cubic feet.
-pub type Units = m3 | kgal | ccf
+// cubic feet. `mass_factor` is the mass in one unit of water at 1 mg/L, in hundred-thousandths. The
+// US factors are the customary 8.34 lb a gallon and 62.4 lb a cubic foot.
+pub table Units | mass_name: Str | mass_factor: Int {
+  m3            | "kg"           | 100
+  kgal          | "lb"           | 834
+  ccf           | "lb"           | 624
+}
 
 // A charge for each bill, however long its period is.
 pub data FixedCharge { name: Text, amount: Money } where amount >= 0, "amount can't be negative"
@@ -27,4 +33,13 @@ fn are_in_order(blocks: [Block]) -> Bool {
   blocks.size > 0
     and blocks[0].above == 0
     and every at in 1..blocks.size { blocks[at - 1].above < blocks[at].above }
+}
+
+// `rate` is the price of each unit of mass that's discharged above the limit.
+pub data Limit { substance: Text, mg_per_l: Concentration, rate: Rate }
+
+pub type Limits = List<Limit> where are_separate(it), "can't list a substance twice"
+
+fn are_separate(limits: [Limit]) -> Bool {
+  Set.of(limits.map(limit => limit.substance)).size == limits.size
 }

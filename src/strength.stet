@@ -1,0 +1,84 @@
+// Works out how much dissolved material each tower discharged above the tariff's limits.
+import time { Date }
+import ./quantities { Concentration, Mass, Quantity, TooLarge }
+import ./tariff { Limit, Units }
+import ./towers { TowerBalance }
+
+// One laboratory result for a tower's discharge.
+pub data Sample { tower: Text, date: Date, substance: Text, mg_per_l: Concentration }
+
+// One tower's discharge, set against one limit.
+pub type Strength {
+  pub readonly tower: Text,
+  pub readonly limit: Limit,
+  // If there are none, the limit couldn't be assessed.
+  pub readonly samples_mg_per_l: List<Concentration>,
+  pub readonly excess_mass: Mass,
+}
+  // Nothing is surcharged unless the samples average more than the limit.
+  claim if @excess_mass > 0 { total_excess(@samples_mg_per_l, @limit.mg_per_l) > 0 }
+
+// This is rounded for display. The excess mass comes from the exact mean.
+pub fn Strength.mean(self) -> Concentration? {
+  mean = try exact_sum(@samples_mg_per_l).div_round(@samples_mg_per_l.size, :half_up)
+  Concentration.units(Int(mean))
+}
+
+// Takes the period's samples, and returns a row for each tower and each limit.
+pub fn assess_all(
+  balances: [TowerBalance],
+  samples: [Sample],
+  limits: [Limit],
+  units: Units,
+) -> List<Strength> {
+  by_tower = samples.group_by(sample => sample.tower)
+  var strengths = List<Strength>()
+  for tower in balances {
+    own = by_tower.get(tower.tower) else []
+    for limit in limits {
+      results = own.filter(each => each.substance == limit.substance).map(each => each.mg_per_l)
+      strengths.push(assess(tower, results, limit, units))
+    }
+  }
+
+  strengths
+}
+
+fn assess(tower: TowerBalance, results: [Concentration], limit: Limit, units: Units) -> Strength {
+  // The mass is the discharge times the mean's excess over the limit, rounded down.
+  claim if succeeds {
+    excess = total_excess(results, limit.mg_per_l)
+    result.excess_mass.units
+      == if excess <= 0 {
+        0
+      } else {
+        tower.discharge.units * units.mass_factor * excess / (results.size * mass_scale)
+      }
+  }
+
+  // Dividing by the number of samples comes last, so that the mean is never rounded.
+  excess = exact_sum(results) - i128(limit.mg_per_l.units) * results.size
+  var mass: Mass = 0
+  if excess > 0 {
+    scaled = (i128(tower.discharge.units) * units.mass_factor).checked_mul(excess)
+      else fail TooLarge {}
+    mass = Quantity.units(Int.of(scaled / (i128(results.size) * mass_scale)) else fail TooLarge {})
+  }
+
+  Strength { tower: tower.tower, limit, samples_mg_per_l: results, excess_mass: mass }
+}
+
+// A concentration has 4 decimal places, and a mass factor has 5.
+const mass_scale = 1_000_000_000
+
+fn exact_sum(results: [Concentration]) -> i128 { results.sum(each => i128(each.units)) }
+
+spec fn total_excess(results: [Concentration], limit: Concentration) -> Int {
+  results.sum(each => each.units) - limit.units * results.size
+}
+
+// Lists the sampled substances that the tariff doesn't limit, since one may just be misspelled.
+pub fn unlimited_substances(samples: [Sample], limits: [Limit]) -> List<Text> {
+  sampled = Set.of(samples.map(sample => sample.substance))
+  sampled.difference(Set.of(limits.map(limit => limit.substance))).keys()
+}
