@@ -1,4 +1,5 @@
 // The library's entry point: `calculate` turns a site and a tariff into an itemized bill.
+import json { Json }
 import ./charges
 import ./lines { Line, cents_of, credited_by, quantity_of }
 import ./quantities { Money }
@@ -23,6 +24,8 @@ pub type Bill {
   // The bill adds up, and the utility never ends up paying the site.
   claim @total.units == cents_of(@lines)
   claim @total >= 0
+
+pub Bill is Json
 
 // Fails with a SiteError if the site can't be billed, or with TooLarge.
 pub fn calculate(site: Site, tariff: Tariff) -> Bill {

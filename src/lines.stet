@@ -1,4 +1,5 @@
 // The lines of a bill. This is the only place where money is rounded.
+import json { Json }
 import ./quantities { Money, Quantity, Rate, TooLarge }
 
 pub table Kind       | is_credit: Bool {
@@ -28,6 +29,8 @@ pub type Line {
     } else {
       (@quantity.units * @rate.units + steps_per_cent / 2) / steps_per_cent
     }
+
+pub Line is Json
 
 // A quantity times a rate has 9 decimal places, and money has 2.
 pub const steps_per_cent = 10_000_000

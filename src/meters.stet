@@ -1,5 +1,6 @@
 // Traces water through a tree of meters, so that each drop is counted at just one of them: the
 // innermost that it passes through.
+import json { Json }
 import ./quantities { Volume, remainder, total_volume }
 import ./readings { Defect, Period, Reading, usage }
 
@@ -17,6 +18,8 @@ pub type Fault =
   | below_submeters  // Its submeters show more than it does.
   | above_parent     // It and its siblings show more than could have come through their parent.
   | hidden_branch    // An unread submeter carries an unknown part of its water for another use.
+
+pub Fault is Json { tag = :member("fault") }
 
 // One meter's row in the water balance.
 pub data Flow {

@@ -1,4 +1,5 @@
 // Turns one meter's register readings into the volume that it passed in a billing period.
+import json { Json }
 import time { Date }
 import ./quantities { Volume }
 
@@ -9,7 +10,7 @@ pub data Period { start: Date, end: Date } where start < end, "must end after it
 pub data Reading { meter: Text, date: Date, register: Volume }
 
 // Why a meter's readings don't give a volume, and the date to look at.
-pub data Defect { kind: DefectKind, date: Date }
+pub data Defect is Json { kind: DefectKind, date: Date }
 
 pub Defect is Shown {
   fn text(self) -> Text { "{@kind.description} on {@date}" }

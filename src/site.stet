@@ -1,9 +1,10 @@
 // What the engineers supply about a site, and the mistakes in it that no bill can be made from.
+import json { Json }
 import ./meters { Meter }
 import ./readings { Defect, Period, Reading }
 import ./strength { Sample }
 
-pub data Site {
+pub data Site is Json {
   name: Text,
   period: Period,
   towers: List<Text> = [],

@@ -1,4 +1,5 @@
 // Works out how much dissolved material each tower discharged above the tariff's limits.
+import json { Json }
 import time { Date }
 import ./quantities { Concentration, Mass, Quantity, TooLarge }
 import ./tariff { Limit, Units }
@@ -17,6 +18,8 @@ pub type Strength {
 }
   // Nothing is surcharged unless the samples average more than the limit.
   claim if @excess_mass > 0 { total_excess(@samples_mg_per_l, @limit.mg_per_l) > 0 }
+
+pub Strength is Json
 
 // This is rounded for display. The excess mass comes from the exact mean.
 pub fn Strength.mean(self) -> Concentration? {

@@ -1,7 +1,8 @@
 // The utility's prices.
+import json { Json }
 import ./quantities { Concentration, Money, Percent, Rate, Volume }
 
-pub data Tariff {
+pub data Tariff is Json {
   name: Text,
   units: Units,
   fixed_charges: List<FixedCharge> = [],

@@ -1,4 +1,5 @@
 // Balances a tower's intake against its drainage, and determines its evaporation credit.
+import json { Json }
 import ./meters { Fault, Flow }
 import ./quantities { Percent, Volume, remainder, total_volume }
 
@@ -8,6 +9,8 @@ pub type Problem =
   | no_drain_meter
   | drained_more_than_intake
   | faulty_meter(FaultyMeter)
+
+pub Problem is Json { tag = :member("problem") }
 
 pub data FaultyMeter { meter: Text, fault: Fault }
 
@@ -25,6 +28,8 @@ pub type TowerBalance {
 }
   // A tower is never credited with more water than entered it.
   claim @credit <= @intake
+
+pub TowerBalance is Json
 
 // Takes the rows of all the site's supply meters and drain meters.
 pub fn balance(tower: Str, supply: [Flow], drains: [Flow], fallback: Percent) -> TowerBalance {

@@ -1,4 +1,5 @@
 // The water balance of a whole site: what was supplied, where it went, and what's credited.
+import json { Json }
 import ./meters { Flow, Gauge, counted, gauge, trace }
 import ./quantities { Percent, Volume, total_volume }
 import ./site { Site, SiteError, are_distinct }
@@ -15,6 +16,8 @@ pub type WaterBalance {
   claim counted(@supply) <= @supplied.units
   claim if meters.is_faultless(@supply) { counted(@supply) == @supplied.units }
   claim @towers.sum(tower => tower.intake.units) <= @supplied.units
+
+pub WaterBalance is Json
 
 pub fn WaterBalance.credited(self) -> Volume {
   claim result.units == @towers.sum(tower => tower.credit.units)
