@@ -2,13 +2,13 @@
 import json { Json }
 import ./quantities { Money, Quantity, Rate, TooLarge }
 
-pub table Kind       | is_credit: Bool {
-  fixed              | false
-  water              | false
-  sewer              | false
-  evaporation_credit | true
-  fallback_credit    | true
-  surcharge          | false
+pub table Kind       | is_credit: Bool | title: Str {
+  fixed              | false           | "Fixed charge"
+  water              | false           | "Water"
+  sewer              | false           | "Sewer"
+  evaporation_credit | true            | "Evaporation credit"
+  fallback_credit    | true            | "Fallback credit"
+  surcharge          | false           | "Surcharge"
 }
 
 pub type Line {

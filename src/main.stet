@@ -4,6 +4,7 @@ import io
 import json { Json }
 import system
 import ./bill
+import ./report
 import ./site { Site }
 import ./tariff { Tariff }
 
@@ -11,9 +12,10 @@ import ./tariff { Tariff }
 data Options {
   tariff: cli.File,  // the utility's tariff, as JSON
   site: cli.File,    // the meters, readings and samples, as JSON
+  as_json: Bool,     // print the bill as JSON
 }
 
-Options is cli.Cli { tariff as "TARIFF", site as "SITE" }
+Options is cli.Cli { tariff as "TARIFF", site as "SITE", as_json as "--json" }
 
 data Failure { exit_code: u8, message: Text }
 
@@ -39,7 +41,12 @@ fn run(options: Options) {
     fail Failure { exit_code: exit_refused, message: "{e}" }
   }
 
-  output = json.pretty(json.encode(itemized)) + "\n"
+  output = if options.as_json {
+    json.pretty(json.encode(itemized)) + "\n"
+  } else {
+    report.render(itemized)
+  }
+
   io.with_stdout(add => add(output)) catch e {
     fail Failure { exit_code: exit_output_lost, message: "the output is incomplete: {e}" }
   }

@@ -3,6 +3,7 @@ import tasks
 import server/scenarios { CommandResult, run_command, write_file }
 
 const example_tariff: Str = embed "../examples/tariff.json"
+const example_bill: Str = embed "../examples/bill.txt"
 const example_site: Str = embed "../examples/site.json"
 
 fn with_examples(scene: fn()) {
@@ -28,9 +29,15 @@ fn run_with_site(original: Str, replacement: Str) -> CommandResult {
   run_command("tariff changed")
 }
 
+test "the example's bill as text" with scenarios {
+  with_examples(() => {
+    expect run_command("tariff site") == CommandResult { stdout: example_bill }
+  })
+}
+
 test "the example's bill as JSON" with scenarios {
   with_examples(() => {
-    printed = json.parse(run_command("tariff site").stdout)
+    printed = json.parse(run_command("--json tariff site").stdout)
     expect printed.at("total").json() == "39618.00"
 
     fallback = printed.at("water_balance").at("towers").item(1)
@@ -90,6 +97,6 @@ test "a damaged site is billed or refused, with no panic or hang" (position: u16
   _ = tasks.isolated(limits: tasks.Limits { cpu: :total(1s), memory: 1 << 28 }, () => {
     metering = json.decode_strict<Site>(input) catch _ { return 0 }
     itemized = bill.calculate(metering, json.decode<Tariff>(example_tariff)) catch _ { return 0 }
-    json.encode(itemized).size
+    json.encode(itemized).size + report.render(itemized).size
   })
 }

@@ -21,6 +21,9 @@ expect_text() {
 examples=$(dirname "$0")/../examples
 
 expect_exit 0 "$PROGRAM" "$examples/tariff.json" "$examples/site.json"
+diff "$examples/bill.txt" out
+
+expect_exit 0 "$PROGRAM" --json "$examples/tariff.json" "$examples/site.json"
 expect_text out '"total": 39618.00'
 
 expect_exit 1 "$PROGRAM" "$examples/site.json" "$examples/tariff.json"
