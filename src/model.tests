@@ -1,0 +1,120 @@
+// Builds sites from water flows that are known to be true, and checks their bills against the
+// truth. The expected values are worked out in whole liters and cents, with none of the library's
+// code.
+import ./bill
+import ./fixtures { city_tariff, july, readings_of, sample }
+import ./meters { Meter }
+import ./quantities { Concentration, Quantity }
+import ./site { Site }
+
+type Tower = a | b
+type Liters = Int where 0 <= it <= 500_000
+type MgPerLiter = Int where 0 <= it <= 3000
+
+// A meter, and the water that really passes through it and through none of its submeters. The first
+// pipe in a list is the outermost, and `parent` picks one of those before it.
+data Pipe { parent: u8, tower: Tower?, liters: Liters, is_lost: Bool }
+
+data World { supply: List<Pipe>, drains: List<Pipe>, samples: List<(Tower, MgPerLiter)> }
+
+fn children(pipes: [Pipe], at: Int) -> List<Int> {
+  var found = List<Int>()
+  for child in at + 1..pipes.size {
+    if Int(pipes[child].parent) % child == at { found.push(child) }
+  }
+
+  found
+}
+
+fn passed(pipes: [Pipe], at: Int) -> Int {
+  pipes[at].liters + children(pipes, at).sum(child => passed(pipes, child))
+}
+
+fn tree(prefix: Str, pipes: [Pipe], at: Int) -> Meter {
+  Meter {
+    id: "{prefix}{at}",
+    tower: pipes[at].tower.map(tower => Text(tower.name)),
+    submeters: children(pipes, at).map(child => tree(prefix, pipes, child)),
+  }
+}
+
+// The utility's meter comes first in the supply, and its readings are never lost.
+fn World.with_main(self) -> World {
+  main_pipe = Pipe { parent: 0, tower: none, liters: 1234, is_lost: false }
+  World { ..self, supply: [main_pipe] + @supply, drains: [main_pipe] + @drains }
+}
+
+fn World.site(self, loses_readings: Bool) -> Site {
+  var site = Site {
+    name: "Model",
+    period: july(),
+    towers: ["a", "b"],
+    supply_meters: [tree("in", @supply, 0)],
+    drain_meters: [tree("out", @drains, 0)],
+    samples: @samples.map(((tower, level)) => sample(tower.name, 9, "TDS", Concentration(level))),
+  }
+
+  for prefix in ["in", "out"] {
+    pipes = if prefix == "in" { @supply } else { @drains }
+    for at, pipe in pipes {
+      if loses_readings and pipe.is_lost { continue }
+      site.readings.append(readings_of([("{prefix}{at}", Quantity.units(passed(pipes, at)))]))
+    }
+  }
+
+  site
+}
+
+fn serving(pipes: [Pipe], tower: Tower) -> List<Pipe> { pipes.filter(pipe => pipe.tower == tower) }
+fn liters_of(pipes: [Pipe]) -> Int { pipes.sum(pipe => pipe.liters) }
+fn nearest(amount: Int, divisor: Int) -> Int { (2 * amount + divisor) / (2 * divisor) }
+
+test "with every meter read, the bill is what the real flows cost" (generated: World) {
+  world = generated.with_main()
+  supplied = liters_of(world.supply)
+  var cents = 5000
+    + nearest(min(supplied, 400_000), 10)
+    + nearest(max(supplied - 400_000, 0) * 15, 100)
+    + nearest(supplied * 2, 10)
+
+  for tower in Tower.all {
+    inlets = serving(world.supply, tower)
+    outlets = serving(world.drains, tower)
+    intake = liters_of(inlets)
+    drainage = liters_of(outlets)
+    is_sound = inlets.size > 0 and outlets.size > 0 and drainage <= intake
+    credit = if is_sound { intake - drainage } else { intake / 5 }
+    cents -= credit * 2 / 10
+
+    discharge = if outlets.size > 0 { drainage } else { intake - credit }
+    levels = world.samples.filter(each => each.0 == tower).map(each => each.1)
+    excess = levels.sum() - 1000 * levels.size
+    if excess > 0 {
+      cents += nearest(discharge * excess / (levels.size * 1000), 20)
+    }
+  }
+
+  expect bill.calculate(world.site(false), city_tariff()).total.units == cents
+}
+
+test "whichever readings are lost, no tower is credited with water it didn't get" (
+  generated: World,
+) {
+  world = generated.with_main()
+  water = bill.calculate(world.site(true), city_tariff()).water_balance
+  expect water.supplied.units == liters_of(world.supply)
+
+  for at, tower in Tower.all {
+    balance = water.towers[at]
+    inlets = serving(world.supply, tower)
+    outlets = serving(world.drains, tower)
+    expect balance.intake.units <= liters_of(inlets)
+    if (inlets + outlets).any(pipe => pipe.is_lost) { expect not balance.problems.is_empty() }
+
+    if balance.problems.is_empty() {
+      expect balance.credit.units == liters_of(inlets) - liters_of(outlets)
+    } else {
+      expect balance.credit.units == balance.intake.units / 5
+    }
+  }
+}
