@@ -35,4 +35,5 @@ CT-2, chloride         0      -    400        0.000
 
 Note: meter blowdown-2 has no reading on 2026-08-01.
 Note: tower CT-2 gets the fallback credit, because meter blowdown-2 is in doubt.
+Note: a fallback tower's intake and drainage leave out what's unread or doesn't fit.
 Note: tower CT-2 has no chloride sample, so that wasn't assessed.

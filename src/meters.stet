@@ -28,7 +28,7 @@ pub data Flow {
   tower: Text?,
   metered: Volume?,
   // The water that passed through this meter and through none of its submeters. If there's a fault,
-  // it's the least that the readings allow.
+  // it's only as much as the meters around this one leave room for.
   counted: Volume,
   fault: Fault?,
 }

@@ -113,6 +113,10 @@ fn notes(itemized: Bill) -> List<Text> {
     found.push("tower {tower.tower} gets the fallback credit, because {reasons}")
   }
 
+  if water.towers.any(tower => not tower.problems.is_empty()) {
+    found.push("a fallback tower's intake and drainage leave out what's unread or doesn't fit")
+  }
+
   for row in itemized.strengths {
     if not row.samples_mg_per_l.is_empty() { continue }
     found.push("tower {row.tower} has no {row.limit.substance} sample, so that wasn't assessed")

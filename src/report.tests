@@ -35,6 +35,7 @@ test "the notes explain every fault and every fallback" {
     "tower A gets the fallback credit, because meter a-in is in doubt, and meter spare is in doubt",
     "tower B gets the fallback credit, because it drained more than it took in",
     "tower C gets the fallback credit, because it has no intake meter, and it has no drain meter",
+    "a fallback tower's intake and drainage leave out what's unread or doesn't fit",
     "tower C has no TDS sample, so that wasn't assessed",
     "the tariff has no limit for tds",
   ]

@@ -16,7 +16,7 @@ pub data FaultyMeter { meter: Text, fault: Fault }
 
 pub type TowerBalance {
   pub readonly tower: Text,
-  // Where a meter is in doubt, these two are the least that the readings allow.
+  // Where a meter is in doubt, these two leave out the water that's unread or doesn't fit.
   pub readonly intake: Volume,
   pub readonly drainage: Volume,
   // The water that isn't charged for as sewage.
