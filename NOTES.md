@@ -2,8 +2,8 @@
 
 ## Open questions about the spec
 - **What is the fallback credit?** Here it's a share of the tower's intake, set by the tariff. A
-  credit may never exceed what entered, so the share is of the intake that the readings confirm. A
-  tower whose only intake meter is unread therefore gets nothing.
+  credit may never exceed what entered, so the share is only of the intake that was read and that
+  fits within the meters above it. A tower whose only intake meter is unread therefore gets nothing.
 - **May the fallback be more than the readings would have given?** Here it may. A tariff with a
   generous share rewards an unread drain meter.
 - **How far may meters disagree?** Here, not at all. Submeters that total 0.001 more than their
@@ -23,3 +23,27 @@
 4. I pay a strength surcharge only on the excess over a limit, and nothing at or below it.
 5. Credits never come to more than the sewer charge that they reduce.
 6. The bill adds up: each line is its quantity times its rate, and the total is the sum of the lines.
+
+## Other rules
+- If one of the utility's own meters is unread, there's no bill. If its submeters show more than it
+  does, it's still what the bill is based on.
+- A meter is unread if it lacks a reading on the period's first or last date, has two different
+  readings on one date, or runs backward within the period. Nothing is estimated, and a register that
+  rolled over or was replaced counts as running backward.
+- Readings outside the period are ignored. So are samples before its first date, or on or after its
+  last, which belong to other bills.
+- When submeters show more than their parent, each is in doubt and is reduced by the whole overrun.
+  Meters further down are in doubt only if their water no longer fits.
+- Meters below an unread one are checked against the nearest read meter above it.
+- A meter with an unread submeter is in doubt, and counts no water, unless all that's unread there
+  serves the same tower as it does, or none of them serves a tower.
+- A submeter doesn't inherit its parent's tower.
+- A tower with no intake meter or no drain meter gets the fallback credit.
+- Surcharges are charged on a tower's metered drainage, even if that exceeds its intake. If its drain
+  meters are missing or in doubt, they're charged on the intake that wasn't credited, or on what those
+  meters do count if that's more.
+- Ids and substances are matched exactly. A repeated or unknown id is refused, and so is an unknown
+  field. A sampled substance that the tariff doesn't limit is only noted on the bill.
+- A charge is rounded to the nearest cent, with halves going up. Credits, fallback volumes and excess
+  masses are rounded down.
+- Fixed charges and water blocks aren't prorated by the period's length.
