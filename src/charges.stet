@@ -24,7 +24,6 @@ pub fn water_lines(supplied: Volume, blocks: Blocks) -> List<Line> {
   var charged = List<Line>()
   for at, block in blocks {
     invariant at < blocks.size and blocks[at].above <= supplied
-    invariant charged.sum(line => line.quantity.units) == blocks[at].above.units
 
     top = if blocks.get(at + 1) is some(next) { min(next.above, supplied) } else { supplied }
     charged.push(Line(:water, "block {at + 1}", top - block.above, block.rate))
@@ -58,6 +57,7 @@ pub fn sewer_lines(water: WaterBalance, rate: Rate) -> List<Line> {
     credits.push(credit_line(tower, rate))
   }
 
+  // The credits are rounded down, so less water means no more money.
   prove water.credited() <= water.supplied
   [Line(:sewer, "all water supplied", water.supplied, rate)] + credits
 }

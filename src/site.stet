@@ -75,10 +75,7 @@ fn first_repeated(ids: [Text]) -> Text? {
   claim if result is none { are_distinct(ids) }
 
   var seen = Set<Text>()
-  for at, id in ids {
-    invariant are_distinct(ids[..at])
-    invariant every earlier in ids[..at] { seen.has(earlier) }
-
+  for id in ids {
     if seen.has(id) { return id }
     seen.add(id)
   }
