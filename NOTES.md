@@ -47,3 +47,4 @@
 - A charge is rounded to the nearest cent, with halves going up. Credits, fallback volumes and excess
   masses are rounded down.
 - Fixed charges and water blocks aren't prorated by the period's length.
+- The JSON reader refuses meters that are nested more than a few hundred deep.

@@ -77,11 +77,11 @@ These hold for every bill that `calculate` returns.
 
 ## What's only tested
 
-- Finding each meter's readings, deciding which meters are in doubt, and how the supply is shared
-  among the meters. Generated sites are checked against their real flows, with and without lost
-  readings.
-- Choosing each tower's samples, the discharge of a tower without sound drain readings, the unit
-  conversions, and which water block or surcharge rate applies.
+- Finding each meter's readings (and so the supply), deciding which meters are in doubt, and how the
+  supply is shared among the meters. Generated sites are checked against their real flows, with and
+  without lost readings.
+- Matching each tower with its samples and the tariff's limits, the discharge of a tower without
+  sound drain readings, the unit conversions, and which rate each line takes from the tariff.
 - That good input gets a bill, and that bad input is refused without a crash. Ranges are checked as
   the input is read, and sums and products as they're calculated.
 - The text and the JSON that are printed, and a site with 2,000 towers.
