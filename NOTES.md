@@ -34,6 +34,9 @@
   last, which belong to other bills.
 - When submeters show more than their parent, each is in doubt and is reduced by the whole overrun.
   Meters further down are in doubt only if their water no longer fits.
+- A meter that shows less than its submeters also puts its parent in doubt, since the parent's share
+  is worked out from it. Its parent and its siblings are judged as if it had passed all that its
+  submeters show, at any depth.
 - Meters below an unread one are checked against the nearest read meter above it.
 - A meter with an unread submeter is in doubt, and counts no water, unless all that's unread there
   serves the same tower as it does, or none of them serves a tower.

@@ -16,8 +16,9 @@ pub data Meter {
 pub type Fault =
   | unread(Defect)
   | below_submeters  // Its submeters show more than it does.
-  | above_parent     // It and its siblings show more than could have come through their parent.
-  | hidden_branch    // An unread submeter carries an unknown part of its water for another use.
+  | above_parent  // It and its siblings show more than could have come through their parent.
+  | hidden_branch  // An unread submeter carries an unknown part of its water for another use.
+  | contradictory_submeter  // Its share depends on a submeter that shows less than its own do.
 
 pub Fault is Json { tag = :member("fault") }
 
@@ -43,18 +44,24 @@ pub type Gauge {
   pub readonly defect: Defect?,
   tower: Text?,
   submeters: List<Gauge>,
+  submetered: Volume,
 }
+  claim @submetered.units == implied_by(@submeters)
+
+// If a meter shows less than its submeters, either could be right. So the meters around it have to
+// leave room for the larger volume.
+fn Gauge.implied(self) -> Volume { max(@volume, @submetered) }
 
 // Takes each meter's readings by its id.
 pub fn gauge(meter: Meter, logs: Map<Text, List<Reading>>, period: Period) -> Gauge {
   submeters = meter.submeters.map(submeter => gauge(submeter, logs, period))
-  match usage(logs.get(meter.id) else [], period) {
-    :measured(volume) => Gauge { id: meter.id, volume, defect: none, tower: meter.tower, submeters }
-    :unread(defect) => {
-      volume = total_volume(submeters.map(submeter => submeter.volume))
-      Gauge { id: meter.id, volume, defect, tower: meter.tower, submeters }
-    }
+  submetered = total_volume(submeters.map(submeter => submeter.implied()))
+  (volume, defect): (Volume, Defect?) = match usage(logs.get(meter.id) else [], period) {
+    :measured(measured) => (measured, none)
+    :unread(why) => (submetered, why)
   }
+
+  Gauge { id: meter.id, volume, defect, tower: meter.tower, submeters, submetered }
 }
 
 // Returns a row for each meter, with every parent before its submeters.
@@ -69,23 +76,30 @@ pub fn trace(outermost: [Gauge]) -> List<Flow> {
 
 pub spec fn counted(flows: [Flow]) -> Int { flows.sum(flow => flow.counted.units) }
 pub spec fn shown(gauges: [Gauge]) -> Int { gauges.sum(each => each.volume.units) }
+spec fn implied_by(gauges: [Gauge]) -> Int { gauges.sum(each => each.implied().units) }
 
 pub spec fn is_faultless(flows: [Flow]) -> Bool {
   every flow in flows { flow.fault is none }
 }
 
-// Together these meters show `overrun` more than can have reached them. Any one of them could be
-// the one that's wrong, so each is only trusted for its volume less the whole overrun.
+// Together these meters imply `overrun` more than can have reached them. Any one of them could be
+// the one that's wrong, so there's only room for what each implies less the whole overrun.
 fn trace_siblings(siblings: [Gauge], overrun: Volume, depth: Size) -> List<Flow> {
-  claim if succeeds { counted(result) <= max(shown(siblings) - overrun.units, 0) }
+  claim if succeeds { counted(result) <= shown(siblings) }
+  claim if succeeds {
+    counted(result) <= max(implied_by(siblings) - overrun.units, 0)
+  }
+
   claim if succeeds and overrun == 0 and is_faultless(result) { counted(result) == shown(siblings) }
 
   var flows = List<Flow>()
   for at, each in siblings {
-    invariant counted(flows) <= max(shown(siblings[..at]) - overrun.units, 0)
+    invariant counted(flows) <= shown(siblings[..at])
+    invariant counted(flows) <= max(implied_by(siblings[..at]) - overrun.units, 0)
     invariant if overrun == 0 and is_faultless(flows) { counted(flows) == shown(siblings[..at]) }
 
-    flows.append(each.trace(remainder(each.volume, overrun), depth))
+    room = remainder(each.implied(), overrun)
+    flows.append(each.trace(min(each.volume, room), depth))
   }
 
   flows
@@ -96,16 +110,17 @@ fn Gauge.trace(self, trusted: Volume, depth: Size) -> List<Flow> {
   claim if succeeds { counted(result) <= trusted.units }
   claim if succeeds and is_faultless(result) { counted(result) == trusted.units }
 
-  submetered = total_volume(@submeters.map(submeter => submeter.volume))
   has_hidden_branch = @submeters.any(submeter => submeter.may_divert_from(@tower))
   fault: Fault? = if @defect is some(defect) {
     :unread(defect)
-  } else if submetered > @volume {
+  } else if @submetered > @volume {
     :below_submeters
   } else if trusted < @volume {
     :above_parent
   } else if has_hidden_branch {
     :hidden_branch
+  } else if @submeters.any(submeter => submeter.submetered > submeter.volume) {
+    :contradictory_submeter
   } else {
     none
   }
@@ -115,11 +130,11 @@ fn Gauge.trace(self, trusted: Volume, depth: Size) -> List<Flow> {
     depth,
     tower: @tower,
     metered: if @defect is none { @volume } else { none },
-    counted: if has_hidden_branch { 0 } else { remainder(trusted, submetered) },
+    counted: if has_hidden_branch { 0 } else { remainder(trusted, @submetered) },
     fault,
   }
 
-  [flow] + trace_siblings(@submeters, remainder(submetered, trusted), depth + 1)
+  [flow] + trace_siblings(@submeters, remainder(@submetered, trusted), depth + 1)
 }
 
 // Says whether water could pass through here unmeasured, for some use other than `tower`.

@@ -43,6 +43,33 @@ test "an overrun casts doubt further down only where the water no longer fits" {
     == (500, :above_parent)
 }
 
+test "a submeter that shows less than its own puts its parent in doubt, and no meter further up" {
+  root = meter("main", [meter("makeup", [meter("wash", [meter("hose")])])])
+  expect shares(root, [("main", 1200), ("makeup", 1000), ("wash", 10), ("hose", 600)])
+    == [(200, none), (400, :contradictory_submeter), (0, :below_submeters), (10, :above_parent)]
+  expect shares(root, [("main", 1200), ("makeup", 1000), ("wash", 600), ("hose", 600)])
+    == [(200, none), (400, none), (0, none), (600, none)]
+
+  // Here the innermost meter contradicts two of those around it.
+  expect shares(root, [("main", 1200), ("makeup", 500), ("wash", 10), ("hose", 600)]) == [
+    (600, :contradictory_submeter),
+    (0, :below_submeters),
+    (0, :below_submeters),
+    (10, :above_parent),
+  ]
+}
+
+test "a meter has to fit beside the most that its siblings' readings imply" {
+  expect shares(campus(), [("main", 1000), ("plant", 10), ("makeup", 600), ("office", 400)])[3]
+    == (400, none)
+
+  // It makes no difference whether the meter between them is wrong or unread.
+  expect shares(campus(), [("main", 1000), ("plant", 10), ("makeup", 600), ("office", 900)])[3]
+    == (400, :above_parent)
+  expect shares(campus(), [("main", 1000), ("makeup", 600), ("office", 900)])[3]
+    == (400, :above_parent)
+}
+
 test "meters below an unread one are checked against the meter above it" {
   expect shares(campus(), [("main", 1000), ("makeup", 650), ("office", 100)])
     == [(250, none), (0, no_readings()), (650, none), (100, none)]

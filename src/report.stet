@@ -131,6 +131,7 @@ fn describe_fault(fault: Fault) -> Text {
     :below_submeters => "shows less than its submeters do"
     :above_parent => "and any beside it show more than can have passed their parent"
     :hidden_branch => "has an unread submeter, so its own share is unknown"
+    :contradictory_submeter => "has a contradictory submeter, so its own share is in doubt"
   }
 }
 

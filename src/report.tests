@@ -41,6 +41,18 @@ test "the notes explain every fault and every fallback" {
   ]
 }
 
+test "the notes trace a fallback to the submeter that's contradictory" {
+  var site = two_towers()
+  site.supply_meters[0].submeters[0].submeters[0].submeters.push(meter("hose"))
+  site.readings.append(readings_of([("hose", 301)]))
+  expect notes(bill.calculate(site, city_tariff()))[..4] == [
+    "meter a-in has a contradictory submeter, so its own share is in doubt",
+    "meter b-in shows less than its submeters do",
+    "meter hose and any beside it show more than can have passed their parent",
+    "tower A gets the fallback credit, because meter a-in is in doubt",
+  ]
+}
+
 test "a name can't add a line of its own to the bill" {
   forged = "x\nTotal 0.00"
   site = Site { ..two_towers(), name: forged, towers: ["A", "B", forged] }

@@ -1,4 +1,5 @@
 import ./fixtures { day, meter, readings_of, tower_meter, two_towers, without_readings }
+import ./meters { Meter }
 import ./readings { Defect }
 
 fn credits(site: Site) -> List<Volume> { balance(site, 20).towers.map(tower => tower.credit) }
@@ -40,4 +41,47 @@ test "there's no balance without the utility's readings" {
     "main",
     Defect { kind: :missing, date: day(2) },
   )
+}
+
+// A's meter shows 1,000 and its submeter 10, but the meter inside that one shows 600.
+fn with_understated_submeter() -> Meter {
+  tower_meter("outer", "A", [meter("wash", [meter("hose")])])
+}
+
+test "an intake that's worked out from a contradictory submeter isn't measured" {
+  site = Site {
+    name: "Test site",
+    period: fixtures.july(),
+    towers: ["A"],
+    supply_meters: [meter("main", [with_understated_submeter()])],
+    drain_meters: [tower_meter("a-out", "A")],
+    readings: readings_of([
+      ("main", 1200),
+      ("outer", 1000),
+      ("wash", 10),
+      ("hose", 600),
+      ("a-out", 100),
+    ]),
+  }
+
+  tower = balance(site, 20).towers[0]
+  expect (tower.intake, tower.credit) == (400, 80)
+  expect tower.problems
+    == [:faulty_meter(towers.FaultyMeter { meter: "outer", fault: :contradictory_submeter })]
+}
+
+test "nor is a drainage that's worked out from one" {
+  site = Site {
+    name: "Test site",
+    period: fixtures.july(),
+    towers: ["A"],
+    supply_meters: [tower_meter("main", "A")],
+    drain_meters: [with_understated_submeter()],
+    readings: readings_of([("main", 3000), ("outer", 1000), ("wash", 10), ("hose", 600)]),
+  }
+
+  tower = balance(site, 20).towers[0]
+  expect (tower.drainage, tower.credit, tower.discharge) == (400, 600, 2400)
+  expect tower.problems
+    == [:faulty_meter(towers.FaultyMeter { meter: "outer", fault: :contradictory_submeter })]
 }
