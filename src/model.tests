@@ -2,18 +2,23 @@
 // truth. The expected values are worked out in whole liters and cents, with none of the library's
 // code.
 import ./bill
-import ./fixtures { city_tariff, july, readings_of, sample }
+import ./fixtures { city_tariff, july, reading, readings_of, sample }
 import ./meters { Meter }
 import ./quantities { Concentration, Quantity }
+import ./readings { Reading }
 import ./site { Site }
 
 type Tower = a | b
 type Liters = Int where 0 <= it <= 500_000
 type MgPerLiter = Int where 0 <= it <= 3000
 
+// The ways in which a meter's readings can fail to give a volume.
+type Mishap = never_read | no_opening | no_closing | conflicting | ends_backward | dips
+
 // A meter, and the water that really passes through it and through none of its submeters. The first
-// pipe in a list is the outermost, and `parent` picks one of those before it.
-data Pipe { parent: u8, tower: Tower?, liters: Liters, is_lost: Bool }
+// pipe in a list is the outermost, and `parent` picks one of those before it. If its volume is
+// lost, `mishap` says how.
+data Pipe { parent: u8, tower: Tower?, liters: Liters, is_lost: Bool, mishap: Mishap }
 
 data World { supply: List<Pipe>, drains: List<Pipe>, samples: List<(Tower, MgPerLiter)> }
 
@@ -40,7 +45,7 @@ fn tree(prefix: Str, pipes: [Pipe], at: Int) -> Meter {
 
 // The utility's meter comes first in the supply, and its readings are never lost.
 fn World.with_main(self) -> World {
-  main_pipe = Pipe { parent: 0, tower: none, liters: 1234, is_lost: false }
+  main_pipe = Pipe { parent: 0, tower: none, liters: 1234, is_lost: false, mishap: :never_read }
   World { ..self, supply: [main_pipe] + @supply, drains: [main_pipe] + @drains }
 }
 
@@ -57,12 +62,28 @@ fn World.site(self, loses_readings: Bool) -> Site {
   for prefix in ["in", "out"] {
     pipes = if prefix == "in" { @supply } else { @drains }
     for at, pipe in pipes {
-      if loses_readings and pipe.is_lost { continue }
-      site.readings.append(readings_of([("{prefix}{at}", Quantity.units(passed(pipes, at)))]))
+      id = "{prefix}{at}"
+      sound = readings_of([(id, Quantity.units(passed(pipes, at)))])
+      site.readings.append(
+        if loses_readings and pipe.is_lost { spoiled(id, sound, pipe.mishap) } else { sound }
+      )
     }
   }
 
   site
+}
+
+// Takes a meter's opening and closing readings.
+fn spoiled(id: Str, sound: [Reading], mishap: Mishap) -> List<Reading> {
+  (opening, closing) = (sound[0], sound[1])
+  match mishap {
+    :never_read => []
+    :no_opening => [reading(id, 1, opening.register), closing]
+    :no_closing => [opening, reading(id, 31, closing.register)]
+    :conflicting => [opening, closing, reading(id, 30, closing.register + 0.001)]
+    :ends_backward => [opening, reading(id, 30, opening.register - 0.001)]
+    :dips => [opening, closing, reading(id, 15, opening.register - 0.001)]
+  }
 }
 
 fn serving(pipes: [Pipe], tower: Tower) -> List<Pipe> { pipes.filter(pipe => pipe.tower == tower) }
@@ -97,7 +118,7 @@ test "with every meter read, the bill is what the real flows cost" (generated: W
   expect bill.calculate(world.site(false), city_tariff()).total.units == cents
 }
 
-test "whichever readings are lost, no tower is credited with water it didn't get" (
+test "whichever readings are lost or spoiled, no tower is credited with water it didn't get" (
   generated: World,
 ) {
   world = generated.with_main()
@@ -115,6 +136,46 @@ test "whichever readings are lost, no tower is credited with water it didn't get
       expect balance.credit.units == liters_of(inlets) - liters_of(outlets)
     } else {
       expect balance.credit.units == balance.intake.units / 5
+    }
+  }
+}
+
+// One meter shows a volume that it didn't pass. It's at or just past the limits that its neighbors
+// set, or else it's arbitrary.
+test "a wrong volume is noticed just if it doesn't fit, and then spoils nothing that's trusted" (
+  generated: World,
+  is_drain: Bool,
+  pick: u8,
+  arbitrary: Liters,
+) {
+  world = generated.with_main()
+  (prefix, pipes) = if is_drain { ("out", world.drains) } else { ("in", world.supply) }
+  if pipes.size == 1 { return }
+
+  wrong = 1 + Int(pick) % (pipes.size - 1)
+  least = passed(pipes, wrong) - pipes[wrong].liters
+  most = passed(pipes, wrong) + pipes[Int(pipes[wrong].parent) % wrong].liters
+  for shown in [0, max(least - 1, 0), least, most, most + 1, arbitrary] {
+    id = "{prefix}{wrong}"
+    var site = fixtures.without_readings(world.site(false), id)
+    site.readings.append(readings_of([(id, Quantity.units(shown))]))
+
+    water = bill.calculate(site, city_tariff()).water_balance
+    rows = if is_drain { water.drains } else { water.supply }
+    fits = least <= shown <= most
+    expect rows.all(row => row.fault is none) == fits
+    if fits { continue }
+
+    for at, pipe in pipes {
+      row = rows.first_where(row => row.meter == "{prefix}{at}") else panic("each meter has a row")
+      if row.fault is none { expect row.counted.units == pipe.liters }
+    }
+
+    for at, tower in Tower.all {
+      balance = water.towers[at]
+      evaporated = liters_of(serving(world.supply, tower)) - liters_of(serving(world.drains, tower))
+      expect balance.credit.units
+        == if balance.problems.is_empty() { evaporated } else { balance.intake.units / 5 }
     }
   }
 }
