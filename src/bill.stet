@@ -29,6 +29,7 @@ pub Bill is Json
 
 // Fails with a SiteError if the site can't be billed, or with TooLarge.
 pub fn calculate(site: Site, tariff: Tariff) -> Bill {
+  claim if succeeds { result.water_balance.follows_readings(site) }
   claim if succeeds {
     result.water_balance.follows_credit_rules(site.towers, tariff.fallback_credit_percent)
   }

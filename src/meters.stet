@@ -1,8 +1,11 @@
 // Traces water through a tree of meters, so that each drop is counted at just one of them: the
 // innermost that it passes through.
+part proofs/meters
+
 import json { Json }
+import ./meter_rules { are_rows_of, places_within, trusted_part, Place }
 import ./quantities { Volume, remainder, total_volume }
-import ./readings { Defect, Period, Reading, usage }
+import ./readings { Defect, Evidence, Logbook }
 
 // All the water that passes through a submeter also passes through its parent.
 pub data Meter {
@@ -38,44 +41,73 @@ pub fn Flow.serves(self, tower: Str) -> Bool { @tower is some(name) and name == 
 
 // A meter with its volume. One that's unread is taken to pass just what its submeters do, so that
 // they're still checked against the meters above it.
-pub type Gauge {
-  pub readonly id: Text,
-  pub readonly volume: Volume,
-  pub readonly defect: Defect?,
+type Gauge {
+  id: Text,
+  volume: Volume,
+  defect: Defect?,
   tower: Text?,
   submeters: List<Gauge>,
   submetered: Volume,
+  meter: ProofOnly<Meter>,
+  evidence: ProofOnly<Evidence>,
 }
   claim @submetered.units == implied_by(@submeters)
+
+  // It holds just what the readings say about its meter.
+  claim @id == @meter.id and @tower == @meter.tower
+  claim are_gauges_of(@submeters, @meter.submeters, @evidence)
+  claim @volume.units == meter_rules.shown(@meter, @evidence)
+  claim @submetered.units == meter_rules.submetered(@meter, @evidence)
+  claim (@defect is none) == meter_rules.is_read(@meter, @evidence)
+  claim if @defect is some(defect) { defect.is_in(@evidence.about(@meter.id), @evidence.period) }
 
 // If a meter shows less than its submeters, either could be right. So the meters around it have to
 // leave room for the larger volume.
 fn Gauge.implied(self) -> Volume { max(@volume, @submetered) }
 
-// Takes each meter's readings by its id.
-pub fn gauge(meter: Meter, logs: Map<Text, List<Reading>>, period: Period) -> Gauge {
-  submeters = meter.submeters.map(submeter => gauge(submeter, logs, period))
+fn gauge(meter: Meter, logbook: Logbook) -> Gauge {
+  claim if succeeds {
+    result.meter == meter and result.evidence == logbook.evidence
+  }
+
+  submeters = meter.submeters.map(submeter => gauge(submeter, logbook))
   submetered = total_volume(submeters.map(submeter => submeter.implied()))
-  (volume, defect): (Volume, Defect?) = match usage(logs.get(meter.id) else [], period) {
+  (volume, defect): (Volume, Defect?) = match logbook.usage_of(meter.id) {
     :measured(measured) => (measured, none)
     :unread(why) => (submetered, why)
   }
 
-  Gauge { id: meter.id, volume, defect, tower: meter.tower, submeters, submetered }
+  Gauge {
+    id: meter.id,
+    volume,
+    defect,
+    tower: meter.tower,
+    submeters,
+    submetered,
+    meter: proof_only(meter),
+    evidence: logbook.evidence,
+  }
 }
 
 // Returns a row for each meter, with every parent before its submeters.
-pub fn trace(outermost: [Gauge]) -> List<Flow> {
+pub fn trace(outermost: [Meter], logbook: Logbook) -> List<Flow> {
+  spec entered = outermost.sum(meter => meter_rules.shown(meter, logbook.evidence))
+
   // Water is counted once: never more than the outermost meters show, whatever the readings are,
   // and exactly that much if none is in doubt.
-  claim if succeeds { counted(result) <= shown(outermost) }
-  claim if succeeds and is_faultless(result) { counted(result) == shown(outermost) }
+  claim if succeeds { counted(result) <= entered }
+  claim if succeeds and is_faultless(result) { counted(result) == entered }
+  claim if succeeds {
+    are_rows_of(result, meter_rules.places(outermost, logbook.evidence))
+  }
 
-  trace_siblings(outermost, 0, 0)
+  gauges = outermost.map(meter => gauge(meter, logbook))
+  proof places_agree(gauges, outermost, logbook.evidence, 0, 0)
+  trace_siblings(gauges, 0, 0)
 }
 
 pub spec fn counted(flows: [Flow]) -> Int { flows.sum(flow => flow.counted.units) }
-pub spec fn shown(gauges: [Gauge]) -> Int { gauges.sum(each => each.volume.units) }
+spec fn shown(gauges: [Gauge]) -> Int { gauges.sum(each => each.volume.units) }
 spec fn implied_by(gauges: [Gauge]) -> Int { gauges.sum(each => each.implied().units) }
 
 pub spec fn is_faultless(flows: [Flow]) -> Bool {
@@ -91,12 +123,16 @@ fn trace_siblings(siblings: [Gauge], overrun: Volume, depth: Size) -> List<Flow>
   }
 
   claim if succeeds and overrun == 0 and is_faultless(result) { counted(result) == shown(siblings) }
+  claim if succeeds {
+    are_rows_of(result, places_of(siblings, overrun.units, depth))
+  }
 
   var flows = List<Flow>()
   for at, each in siblings {
     invariant counted(flows) <= shown(siblings[..at])
     invariant counted(flows) <= max(implied_by(siblings[..at]) - overrun.units, 0)
     invariant if overrun == 0 and is_faultless(flows) { counted(flows) == shown(siblings[..at]) }
+    invariant are_rows_of(flows, places_of(siblings[..at], overrun.units, depth))
 
     room = remainder(each.implied(), overrun)
     flows.append(each.trace(min(each.volume, room), depth))
@@ -109,6 +145,9 @@ fn trace_siblings(siblings: [Gauge], overrun: Volume, depth: Size) -> List<Flow>
 fn Gauge.trace(self, trusted: Volume, depth: Size) -> List<Flow> {
   claim if succeeds { counted(result) <= trusted.units }
   claim if succeeds and is_faultless(result) { counted(result) == trusted.units }
+  claim if succeeds {
+    are_rows_of(result, places_within(@meter, trusted.units, depth, @evidence))
+  }
 
   has_hidden_branch = @submeters.any(submeter => submeter.may_divert_from(@tower))
   fault: Fault? = if @defect is some(defect) {
@@ -134,11 +173,27 @@ fn Gauge.trace(self, trusted: Volume, depth: Size) -> List<Flow> {
     fault,
   }
 
+  prove meter_rules.is_row_of(flow, Place {
+    meter: @meter,
+    evidence: @evidence,
+    trusted: trusted.units,
+    depth,
+  })
+
+  proof places_agree(
+    @submeters,
+    @meter.submeters,
+    @evidence,
+    max(@submetered.units - trusted.units, 0),
+    depth + 1,
+  )
   [flow] + trace_siblings(@submeters, remainder(@submetered, trusted), depth + 1)
 }
 
 // Says whether water could pass through here unmeasured, for some use other than `tower`.
 fn Gauge.may_divert_from(self, tower: Text?) -> Bool {
+  claim result == meter_rules.may_divert(@meter, tower, @evidence)
+
   @defect is not none
     and (@tower != tower or @submeters.any(submeter => submeter.may_divert_from(tower)))
 }

@@ -2,8 +2,7 @@ import ./fixtures { day, july, meter, readings_of, tower_meter }
 import ./quantities { TooLarge }
 
 fn flows_of(root: Meter, volumes: [(Str, Volume)]) -> List<Flow> {
-  logs = readings_of(volumes).group_by(reading => reading.meter)
-  trace([gauge(root, logs, july())])
+  trace([root], Logbook(readings_of(volumes), july()))
 }
 
 fn shares(root: Meter, volumes: [(Str, Volume)]) -> List<(Volume, Fault?)> {

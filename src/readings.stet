@@ -29,6 +29,39 @@ pub fn Period.has_reading(self, reading: Reading) -> Bool { @start <= reading.da
 // A sample on the day that two periods share belongs to the later one, so it's only billed once.
 pub fn Period.has_sample_date(self, date: Date) -> Bool { @start <= date < @end }
 
+// All of a site's readings, and the period that they're for, as claims see them.
+pub spec data Evidence { readings: List<Reading>, period: Period }
+
+pub spec fn Evidence.about(self, meter: Str) -> [Reading] {
+  @readings.filter(reading => reading.meter == meter)
+}
+
+// The same readings, arranged so that one meter's are quick to find.
+pub type Logbook {
+  period: Period,
+  by_meter: Map<Text, List<Reading>>,
+  pub readonly evidence: ProofOnly<Evidence>,
+}
+  claim @period == @evidence.period
+  claim every reading in @evidence.readings { @by_meter.has(reading.meter) }
+  claim every meter, log in @by_meter { log == @evidence.about(meter) }
+
+pub fn Logbook.new(readings: [Reading], period: Period) -> Logbook {
+  claim result.evidence == Evidence { readings, period }
+
+  Logbook {
+    period,
+    by_meter: readings.group_by(reading => reading.meter),
+    evidence: proof_only(Evidence { readings, period }),
+  }
+}
+
+pub fn Logbook.usage_of(self, meter: Str) -> Usage {
+  claim result.follows_from(@evidence.about(meter), @evidence.period)
+
+  usage(@by_meter.get(meter) else [], @period)
+}
+
 // Takes the readings of one meter, in any order. Those outside the period are ignored.
 pub fn usage(readings: [Reading], period: Period) -> Usage {
   claim result.follows_from(readings, period)

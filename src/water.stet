@@ -1,7 +1,9 @@
 // The water balance of a whole site: what was supplied, where it went, and what's credited.
 import json { Json }
-import ./meters { Flow, Gauge, counted, gauge, trace }
+import ./meter_rules { are_rows_of, is_read, metered, places }
+import ./meters { Flow, Meter, counted, trace }
 import ./quantities { Percent, Volume, total_volume }
+import ./readings { Evidence, Logbook }
 import ./site { Site, SiteError, are_distinct }
 import ./towers { TowerBalance, water_of }
 
@@ -28,17 +30,27 @@ pub fn WaterBalance.credited(self) -> Volume {
 
 pub fn balance(site: Site, fallback: Percent) -> WaterBalance {
   claim if succeeds { result.follows_credit_rules(site.towers, fallback) }
+  claim if succeeds { result.follows_readings(site) }
 
   site.check()
-  logs = site.readings.group_by(reading => reading.meter)
-  utility_meters = site.supply_meters.map(meter => gauge(meter, logs, site.period))
-  supplied = total_supplied(utility_meters)
-  supply = trace(utility_meters)
-  drains = trace(site.drain_meters.map(meter => gauge(meter, logs, site.period)))
+  logbook = Logbook(site.readings, site.period)
+  supplied = total_supplied(site.supply_meters, logbook)
+  supply = trace(site.supply_meters, logbook)
+  drains = trace(site.drain_meters, logbook)
   balances = site.towers.map(tower => towers.balance(tower, supply, drains, fallback))
 
   proof towers_share_no_water(site.towers, supply)
   WaterBalance { supplied, supply, drains, towers: balances }
+}
+
+// The supply is what the utility's meters read, and every meter has the row that its readings and
+// its place call for.
+pub spec fn WaterBalance.follows_readings(self, site: Site) -> Bool {
+  evidence = Evidence { readings: site.readings, period: site.period }
+  (every meter in site.supply_meters { is_read(meter, evidence) })
+    and @supplied.units == site.supply_meters.sum(meter => metered(meter, evidence))
+    and are_rows_of(@supply, places(site.supply_meters, evidence))
+    and are_rows_of(@drains, places(site.drain_meters, evidence))
 }
 
 // Every tower is here, with the water of its own meters, and the credit that their state calls for.
@@ -50,14 +62,26 @@ pub spec fn WaterBalance.follows_credit_rules(self, ids: [Text], fallback: Perce
 }
 
 // The tariff has no fallback for the utility's own meters, so without them there's no bill.
-fn total_supplied(utility_meters: [Gauge]) -> Volume {
-  claim if succeeds { result.units == meters.shown(utility_meters) }
-
-  for meter in utility_meters {
-    if meter.defect is some(defect) { fail SiteError.utility_meter_unread(meter.id, defect) }
+fn total_supplied(utility_meters: [Meter], logbook: Logbook) -> Volume {
+  claim if succeeds {
+    every meter in utility_meters { is_read(meter, logbook.evidence) }
   }
 
-  total_volume(utility_meters.map(meter => meter.volume))
+  claim if succeeds {
+    result.units == utility_meters.sum(meter => metered(meter, logbook.evidence))
+  }
+
+  total_volume(utility_meters.map(meter => utility_volume(meter, logbook)))
+}
+
+fn utility_volume(meter: Meter, logbook: Logbook) -> Volume {
+  claim succeeds == is_read(meter, logbook.evidence)
+  claim if succeeds { result.units == metered(meter, logbook.evidence) }
+
+  match logbook.usage_of(meter.id) {
+    :measured(volume) => volume
+    :unread(defect) => fail SiteError.utility_meter_unread(meter.id, defect)
+  }
 }
 
 proof fn towers_share_no_water(ids: [Text], flows: [Flow]) {

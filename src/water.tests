@@ -1,5 +1,4 @@
 import ./fixtures { day, meter, readings_of, tower_meter, two_towers, without_readings }
-import ./meters { Meter }
 import ./readings { Defect }
 
 fn credits(site: Site) -> List<Volume> { balance(site, 20).towers.map(tower => tower.credit) }
