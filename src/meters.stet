@@ -15,6 +15,15 @@ pub data Meter {
   submeters: List<Meter> = [],
 }
 
+pub spec fn Meter.with_all_submeters(self) -> [Meter] {
+  [self] + @submeters.flat_map(submeter => submeter.with_all_submeters())
+}
+
+// Lists these meters and all those inside them, with every parent before its submeters.
+pub spec fn all_meters(outermost: [Meter]) -> [Meter] {
+  outermost.flat_map(meter => meter.with_all_submeters())
+}
+
 // Why a meter's share of the water is in doubt.
 pub type Fault =
   | unread(Defect)

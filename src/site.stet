@@ -1,7 +1,7 @@
 // What the engineers supply about a site, and the mistakes in it that no bill can be made from.
 import json { Json }
 import ./meters { Meter }
-import ./readings { Defect, Period, Reading }
+import ./readings { Defect, Evidence, Period, Reading }
 import ./strength { Sample }
 
 pub data Site is Json {
@@ -15,6 +15,8 @@ pub data Site is Json {
   readings: List<Reading> = [],
   samples: List<Sample> = [],
 }
+
+pub spec fn Site.evidence(self) -> Evidence { Evidence { readings: @readings, period: @period } }
 
 pub type SiteError =
   | no_supply_meter

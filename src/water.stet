@@ -3,7 +3,7 @@ import json { Json }
 import ./meter_rules { are_rows_of, is_read, metered, places }
 import ./meters { Flow, Meter, counted, trace }
 import ./quantities { Percent, Volume, total_volume }
-import ./readings { Evidence, Logbook }
+import ./readings { Logbook }
 import ./site { Site, SiteError, are_distinct }
 import ./towers { TowerBalance, water_of }
 
@@ -39,6 +39,8 @@ pub fn balance(site: Site, fallback: Percent) -> WaterBalance {
   drains = trace(site.drain_meters, logbook)
   balances = site.towers.map(tower => towers.balance(tower, supply, drains, fallback))
 
+  // The towers' intakes are separate parts of what the supply meters count.
+  prove balances.sum(tower => tower.intake.units) == site.towers.sum(id => water_of(id, supply))
   proof towers_share_no_water(site.towers, supply)
   WaterBalance { supplied, supply, drains, towers: balances }
 }
@@ -46,7 +48,7 @@ pub fn balance(site: Site, fallback: Percent) -> WaterBalance {
 // The supply is what the utility's meters read, and every meter has the row that its readings and
 // its place call for.
 pub spec fn WaterBalance.follows_readings(self, site: Site) -> Bool {
-  evidence = Evidence { readings: site.readings, period: site.period }
+  evidence = site.evidence()
   (every meter in site.supply_meters { is_read(meter, evidence) })
     and @supplied.units == site.supply_meters.sum(meter => metered(meter, evidence))
     and are_rows_of(@supply, places(site.supply_meters, evidence))
