@@ -4,13 +4,14 @@ part proofs/safeguards
 
 import ./bill
 import ./meter_rules {
-  Place, are_rows_of, implied, is_read, is_row_of, metered, places, places_among, places_within,
-  shown, submetered, trusted_part,
+  Place, are_rows_of, implied, is_read, is_contradictory, is_row_of, metered, places, places_among,
+  places_within, shown, submetered, trusted_part,
 }
 import ./meters { Flow, Meter, all_meters, is_faultless }
 import ./readings { Evidence }
 import ./site { Site }
 import ./tariff { Tariff }
+import ./towers { TowerBalance, is_metered, water_of }
 
 // Every meter has one row, and it counts no water that any reading says went further.
 pub proof fn no_meter_counts_water_that_went_elsewhere(site: Site, tariff: Tariff) {
@@ -40,13 +41,101 @@ spec fn are_within_readings(rows: [Flow], meters: [Meter], evidence: Evidence) -
 
 spec fn is_within_readings(row: Flow, meter: Meter, evidence: Evidence) -> Bool {
   opaque
-  passed = if is_read(meter, evidence) { metered(meter, evidence) } else { 0 }
   row.meter == meter.id
     and row.tower == meter.tower
-    and row.counted.units <= passed
+    and row.counted.units <= passed(meter, evidence)
     and every inner in all_meters(meter.submeters) {
-      if is_read(inner, evidence) {
-        row.counted.units <= max(passed - metered(inner, evidence), 0)
-      }
+      row.counted.units <= max(passed(meter, evidence) - passed(inner, evidence), 0)
     }
+}
+
+// A tower only counts as measured if all the readings behind its credit are there and
+// agree, and then the credit is just what they show.
+pub proof fn no_measured_credit_rests_on_a_bad_reading(site: Site, tariff: Tariff) {
+  claim if bill.calculate(site, tariff) returns itemized {
+    every tower in itemized.water_balance.towers {
+      if tower.problems.is_empty() { has_earned_its_credit(tower, site) }
+    }
+  }
+
+  if bill.calculate(site, tariff) returns itemized {
+    water = itemized.water_balance
+    prove every tower in water.towers {
+      if tower.problems.is_empty() { has_earned_its_credit(tower, site) }
+    } by {
+      trusted_rows_are_sound(tower.tower, water.supply, site.supply_meters, site.evidence())
+      trusted_rows_are_sound(tower.tower, water.drains, site.drain_meters, site.evidence())
+    }
+  }
+}
+
+spec fn has_earned_its_credit(balance: TowerBalance, site: Site) -> Bool {
+  (tower, evidence) = (balance.tower, site.evidence())
+  (supply, drains) = (all_meters(site.supply_meters), all_meters(site.drain_meters))
+  is_soundly_metered(tower, supply, evidence)
+    and is_soundly_metered(tower, drains, evidence)
+    and balance.credit.units
+      == share_of(tower, supply, evidence) - share_of(tower, drains, evidence)
+}
+
+// The tower has a meter here. Each that it has adds up, and none of their submeters is
+// contradicted.
+spec fn is_soundly_metered(tower: Text, meters: [Meter], evidence: Evidence) -> Bool {
+  (any meter in meters { meter.tower == tower }) and every meter in meters {
+    if meter.tower == tower {
+      adds_up(meter, evidence)
+        and every submeter in meter.submeters { covers_its_submeters(submeter, evidence) }
+    }
+  }
+}
+
+// The meter and its submeters are all read, and they show no more than it does.
+spec fn adds_up(meter: Meter, evidence: Evidence) -> Bool {
+  is_read(meter, evidence)
+    and (every submeter in meter.submeters { is_read(submeter, evidence) })
+    and own_share(meter, evidence) >= 0
+}
+
+// Of the meters that are read, its submeters don't total more than it, and none further in exceeds
+// it.
+spec fn covers_its_submeters(meter: Meter, evidence: Evidence) -> Bool {
+  opaque
+  own_share(meter, evidence) >= 0 and every inner in all_meters(meter.submeters) {
+    passed(inner, evidence) <= passed(meter, evidence)
+  }
+}
+
+spec fn share_of(tower: Text, meters: [Meter], evidence: Evidence) -> Int {
+  meters.sum(meter => if meter.tower == tower { own_share(meter, evidence) } else { 0 })
+}
+
+spec fn own_share(meter: Meter, evidence: Evidence) -> Int {
+  passed(meter, evidence) - meter.submeters.sum(submeter => passed(submeter, evidence))
+}
+
+// The water that a meter's own readings show.
+spec fn passed(meter: Meter, evidence: Evidence) -> Int {
+  if is_read(meter, evidence) { metered(meter, evidence) } else { 0 }
+}
+
+// If all the supply meters add up, none of them is in doubt, and the same goes for the drain
+// meters.
+pub proof fn sound_readings_are_never_doubted(site: Site, tariff: Tariff) {
+  claim if bill.calculate(site, tariff) returns itemized {
+    (if all_add_up(site.supply_meters, site.evidence()) {
+      is_faultless(itemized.water_balance.supply)
+    })
+      and (if all_add_up(site.drain_meters, site.evidence()) {
+        is_faultless(itemized.water_balance.drains)
+      })
+  }
+
+  if bill.calculate(site, tariff) returns itemized {
+    sound_rows_are_faultless(itemized.water_balance.supply, site.supply_meters, site.evidence())
+    sound_rows_are_faultless(itemized.water_balance.drains, site.drain_meters, site.evidence())
+  }
+}
+
+spec fn all_add_up(outermost: [Meter], evidence: Evidence) -> Bool {
+  every meter in all_meters(outermost) { adds_up(meter, evidence) }
 }
