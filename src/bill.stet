@@ -34,6 +34,8 @@ pub fn calculate(site: Site, tariff: Tariff) -> Bill {
     result.water_balance.follows_credit_rules(site.towers, tariff.fallback_credit_percent)
   }
 
+  claim if succeeds { result.assesses_every_discharge(site, tariff) }
+
   // The lines charge for the supply once as water and once as sewage, and credit what the towers
   // earned.
   claim if succeeds {
@@ -70,4 +72,11 @@ pub fn calculate(site: Site, tariff: Tariff) -> Bill {
     strengths,
     unlimited_substances: strength.unlimited_substances(samples, tariff.strength_limits),
   }
+}
+
+// Every tower is set against every limit, on the samples that belong to the period.
+pub spec fn Bill.assesses_every_discharge(self, site: Site, tariff: Tariff) -> Bool {
+  samples = site.samples.filter(sample => site.period.start <= sample.date < site.period.end)
+  pairs = strength.pairings(@water_balance.towers, tariff.strength_limits)
+  strength.are_assessments_of(@strengths, pairs, samples, tariff.units)
 }

@@ -34,12 +34,28 @@ pub fn assess_all(
   limits: [Limit],
   units: Units,
 ) -> List<Strength> {
+  claim if succeeds {
+    are_assessments_of(result, pairings(balances, limits), samples, units)
+  }
+
   by_tower = samples.group_by(sample => sample.tower)
   var strengths = List<Strength>()
-  for tower in balances {
+  for at, tower in balances {
+    invariant are_assessments_of(strengths, pairings(balances[..at], limits), samples, units)
+
     own = by_tower.get(tower.tower) else []
-    for limit in limits {
+    prove own == samples.filter(sample => sample.tower == tower.tower)
+    for done, limit in limits {
+      invariant are_assessments_of(
+        strengths,
+        pairings(balances[..at], limits)
+          + limits[..done].map(each => Pairing { tower, limit: each }),
+        samples,
+        units,
+      )
+
       results = own.filter(each => each.substance == limit.substance).map(each => each.mg_per_l)
+      prove results == results_for(tower.tower, limit.substance, samples)
       strengths.push(assess(tower, results, limit, units))
     }
   }
@@ -48,16 +64,7 @@ pub fn assess_all(
 }
 
 fn assess(tower: TowerBalance, results: [Concentration], limit: Limit, units: Units) -> Strength {
-  // The mass is the discharge times the mean's excess over the limit, rounded down.
-  claim if succeeds {
-    excess = total_excess(results, limit.mg_per_l)
-    result.excess_mass.units
-      == if excess <= 0 {
-        0
-      } else {
-        tower.discharge.units * units.mass_factor * excess / (results.size * mass_scale)
-      }
-  }
+  claim if succeeds { result.is_assessment_of(tower, results, limit, units) }
 
   // Dividing by the number of samples comes last, so that the mean is never rounded.
   excess = exact_sum(results) - i128(limit.mg_per_l.units) * results.size
@@ -78,6 +85,55 @@ fn exact_sum(results: [Concentration]) -> i128 { results.sum(each => i128(each.u
 
 spec fn total_excess(results: [Concentration], limit: Concentration) -> Int {
   results.sum(each => each.units) - limit.units * results.size
+}
+
+pub spec data Pairing { tower: TowerBalance, limit: Limit }
+
+// Every tower with every limit.
+pub spec fn pairings(balances: [TowerBalance], limits: [Limit]) -> [Pairing] {
+  balances.flat_map(tower => limits.map(limit => Pairing { tower, limit }))
+}
+
+// Each pairing has its row, which is worked out from that tower's own samples of that substance.
+pub spec fn are_assessments_of(
+  strengths: [Strength],
+  pairs: [Pairing],
+  samples: [Sample],
+  units: Units,
+) -> Bool {
+  strengths.size == pairs.size and every at, pair in pairs {
+    results = results_for(pair.tower.tower, pair.limit.substance, samples)
+    strengths[at].is_assessment_of(pair.tower, results, pair.limit, units)
+  }
+}
+
+pub spec fn results_for(tower: Text, substance: Text, samples: [Sample]) -> [Concentration] {
+  samples
+    .filter(sample => sample.tower == tower)
+    .filter(sample => sample.substance == substance)
+    .map(sample => sample.mg_per_l)
+}
+
+// The mass is the discharge times the mean's excess over the limit, rounded down.
+pub spec fn Strength.is_assessment_of(
+  self,
+  tower: TowerBalance,
+  results: [Concentration],
+  limit: Limit,
+  units: Units,
+) -> Bool {
+  opaque
+  excess = total_excess(results, limit.mg_per_l)
+  mass = if excess <= 0 {
+    0
+  } else {
+    tower.discharge.units * units.mass_factor * excess / (results.size * mass_scale)
+  }
+
+  @tower == tower.tower
+    and @limit == limit
+    and @samples_mg_per_l == results
+    and @excess_mass.units == mass
 }
 
 // Lists the sampled substances that the tariff doesn't limit, since one may just be misspelled.

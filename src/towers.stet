@@ -35,7 +35,7 @@ pub TowerBalance is Json
 pub fn balance(tower: Str, supply: [Flow], drains: [Flow], fallback: Percent) -> TowerBalance {
   claim if succeeds { result.is_balance_of(tower, supply, drains) }
   claim if succeeds { result.follows_credit_rule(fallback) }
-  claim if succeeds and is_metered(tower, drains) { result.discharge == result.drainage }
+  claim if succeeds { result.follows_discharge_rule(drains) }
 
   inlets = supply.filter(flow => flow.serves(tower))
   outlets = drains.filter(flow => flow.serves(tower))
@@ -92,5 +92,14 @@ pub spec fn TowerBalance.follows_credit_rule(self, fallback: Percent) -> Bool {
     @credit.units == @intake.units - @drainage.units
   } else {
     @credit.units == @intake.units * fallback.units / 10_000
+  }
+}
+
+// Without sound drain readings, a tower discharges at least the intake that it isn't credited with.
+pub spec fn TowerBalance.follows_discharge_rule(self, drains: [Flow]) -> Bool {
+  if is_metered(@tower, drains) {
+    @discharge == @drainage
+  } else {
+    @discharge.units == max(@drainage.units, @intake.units - @credit.units)
   }
 }

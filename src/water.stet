@@ -37,11 +37,7 @@ pub fn balance(site: Site, fallback: Percent) -> WaterBalance {
   supplied = total_supplied(site.supply_meters, logbook)
   supply = trace(site.supply_meters, logbook)
   drains = trace(site.drain_meters, logbook)
-  balances = site.towers.map(tower => towers.balance(tower, supply, drains, fallback))
-
-  // The towers' intakes are separate parts of what the supply meters count.
-  prove balances.sum(tower => tower.intake.units) == site.towers.sum(id => water_of(id, supply))
-  proof towers_share_no_water(site.towers, supply)
+  balances = balance_towers(site.towers, supply, drains, fallback)
   WaterBalance { supplied, supply, drains, towers: balances }
 }
 
@@ -55,12 +51,28 @@ pub spec fn WaterBalance.follows_readings(self, site: Site) -> Bool {
     and are_rows_of(@drains, places(site.drain_meters, evidence))
 }
 
-// Every tower is here, with the water of its own meters, and the credit that their state calls for.
+// Every tower is here, with the water of its own meters, and the credit and discharge that their
+// state calls for.
 pub spec fn WaterBalance.follows_credit_rules(self, ids: [Text], fallback: Percent) -> Bool {
   @towers.size == ids.size and every at in 0..ids.size {
     @towers[at].is_balance_of(ids[at], @supply, @drains)
       and @towers[at].follows_credit_rule(fallback)
+      and @towers[at].follows_discharge_rule(@drains)
   }
+}
+
+fn balance_towers(
+  ids: [Text],
+  supply: [Flow],
+  drains: [Flow],
+  fallback: Percent,
+) -> List<TowerBalance> {
+  proved require are_distinct(ids)
+  claim if succeeds { result.sum(tower => tower.intake.units) <= counted(supply) }
+
+  balances = ids.map(tower => towers.balance(tower, supply, drains, fallback))
+  proof towers_share_no_water(ids, supply)
+  balances
 }
 
 // The tariff has no fallback for the utility's own meters, so without them there's no bill.
