@@ -1,5 +1,6 @@
 // The library's entry point: `calculate` turns a site and a tariff into an itemized bill.
 import json { Json }
+import ./charge_rules
 import ./charges
 import ./lines { Line, cents_of, credited_by, quantity_of }
 import ./quantities { Money }
@@ -36,6 +37,11 @@ pub fn calculate(site: Site, tariff: Tariff) -> Bill {
 
   claim if succeeds { result.assesses_every_discharge(site, tariff) }
 
+  claim if succeeds {
+    charge_rules.items_of(result.lines)
+      == charge_rules.items_due(tariff, result.water_balance, result.strengths)
+  }
+
   // The lines charge for the supply once as water and once as sewage, and credit what the towers
   // earned.
   claim if succeeds {
@@ -54,12 +60,7 @@ pub fn calculate(site: Site, tariff: Tariff) -> Bill {
   strengths =
     strength.assess_all(water_balance.towers, samples, tariff.strength_limits, tariff.units)
 
-  fixed = tariff.fixed_charges.map(charge => charges.fixed_line(charge))
-  supply = charges.water_lines(water_balance.supplied, tariff.water_blocks)
-  sewer = charges.sewer_lines(water_balance, tariff.sewer_rate)
-  surcharges = charges.surcharge_lines(strengths)
-  prove cents_of(fixed) >= 0 and cents_of(supply) >= 0 and cents_of(surcharges) >= 0
-  all_lines = fixed + supply + sewer + surcharges
+  all_lines = charges.all_lines(tariff, water_balance, strengths)
 
   Bill {
     site: site.name,

@@ -54,3 +54,20 @@ test "a period has the samples from its first day up to, but not including, its 
   bill = calculate(Site { ..two_towers(), samples }, city_tariff())
   expect bill.strengths.map(each => each.samples_mg_per_l) == [[2, 29], []]
 }
+
+test "every tower is set against every limit, and charged at that limit's rate" {
+  var prices = city_tariff()
+  prices.strength_limits.push(tariff.Limit { substance: "zinc", mg_per_l: 10, rate: 7 })
+  samples = [
+    sample("B", 9, "zinc", 30),
+    sample("A", 9, "zinc", 110),
+    sample("B", 9, "TDS", 1400),
+    sample("A", 9, "TDS", 1000),
+  ]
+
+  expect itemized(calculate(Site { ..two_towers(), samples }, prices))[6..] == [
+    "surcharge tower A, zinc: 105.00",
+    "surcharge tower B, TDS: 20.00",
+    "surcharge tower B, zinc: 14.00",
+  ]
+}

@@ -1,13 +1,40 @@
 // Prices each part of a bill.
-import ./lines { Line, cents_of, credited_by, steps_per_cent }
+import ./charge_rules { item_of, items_of }
+import ./lines { Line, cents_of, credited_by, quantity_of, steps_per_cent }
 import ./quantities { Price, Rate, TooLarge, Volume }
 import ./strength { Strength }
-import ./tariff { Blocks, FixedCharge }
+import ./tariff { Blocks, FixedCharge, Tariff }
 import ./towers { TowerBalance }
 import ./water { WaterBalance }
 
+pub fn all_lines(tariff: Tariff, water: WaterBalance, strengths: [Strength]) -> List<Line> {
+  claim if succeeds {
+    items_of(result) == charge_rules.items_due(tariff, water, strengths)
+  }
+
+  claim if succeeds { cents_of(result) >= 0 }
+  claim if succeeds { quantity_of(result, :water) == water.supplied.units }
+  claim if succeeds { quantity_of(result, :sewer) == water.supplied.units }
+  claim if succeeds { credited_by(result) == water.credited().units }
+  claim if succeeds {
+    quantity_of(result, :surcharge) == strengths.sum(each => each.excess_mass.units)
+  }
+
+  fixed = tariff.fixed_charges.map(charge => fixed_line(charge))
+  supply = water_lines(water.supplied, tariff.water_blocks)
+  sewer = sewer_lines(water, tariff.sewer_rate)
+  surcharges = surcharge_lines(strengths)
+
+  // Each part adds only to its own kind's total.
+  proof lines.totals_of_one_kind(fixed, :fixed)
+  proof lines.totals_of_one_kind(supply, :water)
+  proof lines.totals_of_one_kind(surcharges, :surcharge)
+  fixed + supply + sewer + surcharges
+}
+
 pub fn fixed_line(charge: FixedCharge) -> Line {
   claim if succeeds { result.kind == :fixed and result.amount == charge.amount }
+  claim if succeeds { item_of(result) == charge_rules.fixed_item(charge) }
 
   rate = Price.from_decimal(charge.amount, :down) else fail TooLarge {}
   Line(:fixed, charge.name, 1, rate)
@@ -21,9 +48,16 @@ pub fn water_lines(supplied: Volume, blocks: Blocks) -> List<Line> {
     every line in result { line.kind == :water }
   }
 
+  claim if succeeds {
+    items_of(result) == charge_rules.water_items(supplied.units, blocks)
+  }
+
   var charged = List<Line>()
   for at, block in blocks {
     invariant at < blocks.size and blocks[at].above <= supplied
+    invariant at == 0 or every earlier in 0..=at { blocks[earlier].above < supplied }
+    invariant items_of(charged)
+      == range_list(0, at).map(each => charge_rules.block_item(supplied.units, blocks, each))
 
     top = if blocks.get(at + 1) is some(next) { min(next.above, supplied) } else { supplied }
     charged.push(Line(:water, "block {at + 1}", top - block.above, block.rate))
@@ -35,12 +69,11 @@ pub fn water_lines(supplied: Volume, blocks: Blocks) -> List<Line> {
 
 // Charges for all of the supply as sewage, and then gives each tower its credit.
 pub fn sewer_lines(water: WaterBalance, rate: Rate) -> List<Line> {
+  claim if succeeds { items_of(result) == charge_rules.sewer_items(water, rate) }
   claim if succeeds {
-    result.size == 1 + water.towers.size
-      and result[0].kind == :sewer
-      and result[0].quantity == water.supplied
-      and result[0].rate == rate
-      and every at in 0..water.towers.size { is_credit_for(result[1 + at], water.towers[at], rate) }
+    quantity_of(result, :sewer) == water.supplied.units
+      and quantity_of(result, :water) == 0
+      and quantity_of(result, :surcharge) == 0
   }
 
   claim if succeeds { credited_by(result) == water.credited().units }
@@ -50,6 +83,9 @@ pub fn sewer_lines(water: WaterBalance, rate: Rate) -> List<Line> {
 
   var credits = List<Line>()
   for at, tower in water.towers {
+    invariant every line in credits { line.kind.is_credit }
+    invariant items_of(credits)
+      == water.towers[..at].map(each => charge_rules.credit_item(each, rate))
     invariant credited_by(credits) == water.towers[..at].sum(each => each.credit.units)
     invariant -cents_of(credits) * steps_per_cent
       <= water.towers[..at].sum(each => each.credit.units) * rate.units
@@ -67,10 +103,6 @@ fn credit_line(tower: TowerBalance, rate: Rate) -> Line {
   Line(kind, "tower {tower.tower}", tower.credit, rate)
 }
 
-pub spec fn is_credit_for(line: Line, tower: TowerBalance, rate: Rate) -> Bool {
-  line.kind.is_credit and line.quantity == tower.credit and line.rate == rate
-}
-
 // Returns a line for each tower and substance with an excess.
 pub fn surcharge_lines(strengths: [Strength]) -> List<Line> {
   claim if succeeds {
@@ -80,6 +112,8 @@ pub fn surcharge_lines(strengths: [Strength]) -> List<Line> {
   claim if succeeds {
     result.sum(line => line.quantity.units) == strengths.sum(each => each.excess_mass.units)
   }
+
+  claim if succeeds { items_of(result) == charge_rules.surcharge_items(strengths) }
 
   var charged = List<Line>()
   for each in strengths {

@@ -38,7 +38,10 @@ pub const steps_per_cent = 10_000_000
 pub fn Line.new(kind: Kind, subject: Str, quantity: Quantity, rate: Rate) -> Line {
   require quantity >= 0
   claim if succeeds {
-    result.kind == kind and result.quantity == quantity and result.rate == rate
+    result.kind == kind
+      and result.subject == subject
+      and result.quantity == quantity
+      and result.rate == rate
   }
 
   // If credits could round up, several of them might exceed the sewer charge that they reduce.
@@ -69,4 +72,11 @@ pub spec fn quantity_of(lines: [Line], kind: Kind) -> Int {
 
 pub spec fn credited_by(lines: [Line]) -> Int {
   lines.sum(line => if line.kind.is_credit { line.quantity.units } else { 0 })
+}
+
+pub proof fn totals_of_one_kind(lines: [Line], kind: Kind) {
+  require not kind.is_credit, every line in lines { line.kind == kind }
+  claim cents_of(lines) >= 0 and credited_by(lines) == 0
+  claim quantity_of(lines, kind) == lines.sum(line => line.quantity.units)
+  claim every other: Kind { other == kind or quantity_of(lines, other) == 0 }
 }
