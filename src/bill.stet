@@ -3,7 +3,7 @@ import json { Json }
 import ./charge_rules
 import ./charges
 import ./lines { Line, cents_of, credited_by, quantity_of }
-import ./quantities { Money }
+import ./quantities { Money, TooLarge }
 import ./readings { Period }
 import ./site { Site }
 import ./strength { Strength }
@@ -30,6 +30,8 @@ pub Bill is Json
 
 // Fails with a SiteError if the site can't be billed, or with TooLarge.
 pub fn calculate(site: Site, tariff: Tariff) -> Bill {
+  claim if succeeds { site.is_billable() }
+  claim if site.is_billable() { succeeds or fails TooLarge }
   claim if succeeds { result.water_balance.follows_readings(site) }
   claim if succeeds {
     result.water_balance.follows_credit_rules(site.towers, tariff.fallback_credit_percent)

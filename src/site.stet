@@ -1,6 +1,9 @@
 // What the engineers supply about a site, and the mistakes in it that no bill can be made from.
+part proofs/site
+
 import json { Json }
-import ./meters { Meter }
+import ./meter_rules
+import ./meters { Meter, all_meters }
 import ./readings { Defect, Evidence, Period, Reading }
 import ./strength { Sample }
 
@@ -42,7 +45,7 @@ SiteError is Shown {
 // Fails unless every id names exactly one thing. A repeated id would count the same water twice,
 // and a misspelled one would silently cost a tower its credit.
 pub fn Site.check(self) {
-  claim if succeeds { are_distinct(@towers) }
+  claim succeeds == @is_valid()
 
   if @supply_meters.is_empty() { fail SiteError.no_supply_meter }
   if first_repeated(@towers) is some(id) { fail SiteError.duplicate_tower(id) }
@@ -50,6 +53,13 @@ pub fn Site.check(self) {
   tower_ids = Set.of(@towers)
   var meter_ids = Set<Text>()
   check_meters(@supply_meters, tower_ids, edit meter_ids)
+  proof checks_in_parts(
+    all_meters(@supply_meters),
+    all_meters(@drain_meters),
+    tower_ids,
+    Set<Text>(),
+    meter_ids,
+  )
   check_meters(@drain_meters, tower_ids, edit meter_ids)
   for reading in @readings {
     if not meter_ids.has(reading.meter) { fail SiteError.unknown_meter(reading.meter) }
@@ -61,11 +71,62 @@ pub fn Site.check(self) {
 }
 
 fn check_meters(meters: [Meter], tower_ids: Set<Text>, edit meter_ids: Set<Text>) {
-  for meter in meters {
+  spec listed = all_meters(meters)
+  claim succeeds == are_new(listed, tower_ids, old meter_ids)
+  claim if succeeds { are_added(listed, old meter_ids, meter_ids) }
+
+  for at, meter in meters {
+    invariant are_new(all_meters(meters[..at]), tower_ids, old meter_ids)
+    invariant are_added(all_meters(meters[..at]), old meter_ids, meter_ids)
+
+    prove all_meters(meters[..at + 1])
+      == all_meters(meters[..at]) + [meter] + all_meters(meter.submeters)
+    prove listed == all_meters(meters[..at + 1]) + all_meters(meters[at + 1..])
+    proof checks_in_parts(
+      all_meters(meters[..at + 1]),
+      all_meters(meters[at + 1..]),
+      tower_ids,
+      old meter_ids,
+      meter_ids,
+    )
     if meter_ids.has(meter.id) { fail SiteError.duplicate_meter(meter.id) }
     meter_ids.add(meter.id)
     if meter.tower is some(id) and not tower_ids.has(id) { fail SiteError.unknown_tower(id) }
+    proof checks_in_parts(
+      all_meters(meters[..at]) + [meter],
+      all_meters(meter.submeters),
+      tower_ids,
+      old meter_ids,
+      meter_ids,
+    )
     check_meters(meter.submeters, tower_ids, edit meter_ids)
+  }
+}
+
+// Its ids are in order, and the utility's own meters are read.
+pub spec fn Site.is_billable(self) -> Bool {
+  @is_valid() and every meter in @supply_meters { meter_rules.is_read(meter, @evidence()) }
+}
+
+pub spec fn Site.is_valid(self) -> Bool {
+  meters = all_meters(@supply_meters) + all_meters(@drain_meters)
+  @supply_meters.size > 0
+    and are_distinct(@towers)
+    and have_distinct_ids(meters)
+    and (every meter in meters {
+      if meter.tower is some(id) { @towers.has(id) }
+    })
+    and (every reading in @readings { has_id(meters, reading.meter) })
+    and (every sample in @samples { @towers.has(sample.tower) })
+}
+
+spec fn has_id(meters: [Meter], id: Text) -> Bool {
+  any meter in meters { meter.id == id }
+}
+
+spec fn have_distinct_ids(meters: [Meter]) -> Bool {
+  every later in 0..meters.size {
+    every earlier in 0..later { meters[earlier].id != meters[later].id }
   }
 }
 
@@ -74,10 +135,11 @@ pub spec fn are_distinct(ids: [Text]) -> Bool {
 }
 
 fn first_repeated(ids: [Text]) -> Text? {
-  claim if result is none { are_distinct(ids) }
+  claim (result is none) == are_distinct(ids)
 
   var seen = Set<Text>()
-  for id in ids {
+  for at, id in ids {
+    prove seen.has(id) == ids[..at].has(ids[at])
     if seen.has(id) { return id }
     seen.add(id)
   }

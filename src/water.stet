@@ -2,7 +2,7 @@
 import json { Json }
 import ./meter_rules { are_rows_of, is_read, metered, places }
 import ./meters { Flow, Meter, counted, trace }
-import ./quantities { Percent, Volume, total_volume }
+import ./quantities { Percent, TooLarge, Volume, total_volume }
 import ./readings { Logbook }
 import ./site { Site, SiteError, are_distinct }
 import ./towers { TowerBalance, water_of }
@@ -29,6 +29,8 @@ pub fn WaterBalance.credited(self) -> Volume {
 }
 
 pub fn balance(site: Site, fallback: Percent) -> WaterBalance {
+  claim if succeeds { site.is_billable() }
+  claim if site.is_billable() { succeeds or fails TooLarge }
   claim if succeeds { result.follows_credit_rules(site.towers, fallback) }
   claim if succeeds { result.follows_readings(site) }
 
