@@ -30,6 +30,8 @@ pub proof fn no_meter_counts_water_that_went_elsewhere(site: Site, tariff: Tarif
 
   if bill.calculate(site, tariff) returns itemized {
     rows_are_within_readings(itemized.water_balance.supply, site.supply_meters, site.evidence())
+
+    // The drains are traced in the same way.
     rows_are_within_readings(itemized.water_balance.drains, site.drain_meters, site.evidence())
   }
 }
@@ -132,6 +134,8 @@ pub proof fn sound_readings_are_never_doubted(site: Site, tariff: Tariff) {
 
   if bill.calculate(site, tariff) returns itemized {
     sound_rows_are_faultless(itemized.water_balance.supply, site.supply_meters, site.evidence())
+
+    // The drains are traced in the same way.
     sound_rows_are_faultless(itemized.water_balance.drains, site.drain_meters, site.evidence())
   }
 }

@@ -55,7 +55,6 @@ pub fn assess_all(
       )
 
       results = own.filter(each => each.substance == limit.substance).map(each => each.mg_per_l)
-      prove results == results_for(tower.tower, limit.substance, samples)
       strengths.push(assess(tower, results, limit, units))
     }
   }

@@ -29,16 +29,4 @@ proof fn places_agree(
   require are_gauges_of(gauges, meters, evidence)
   claim places_of(gauges, overrun, depth)
     == meter_rules.places_among(meters, overrun, depth, evidence)
-
-  flat_map_same(
-    gauges,
-    each => places_within(
-      each.meter,
-      trusted_part(each.meter, overrun, each.evidence),
-      depth,
-      each.evidence,
-    ),
-    meters,
-    meter => places_within(meter, trusted_part(meter, overrun, evidence), depth, evidence),
-  )
 }

@@ -84,8 +84,6 @@ proof fn submeters_are_listed(siblings: [Meter]) {
   if siblings.last() is some(last) {
     submeters_are_listed(siblings[..siblings.size - 1])
     submeters_are_within(last)
-    prove all_meters(siblings)
-      == all_meters(siblings[..siblings.size - 1]) + last.with_all_submeters()
   }
 }
 
@@ -95,11 +93,6 @@ proof fn uncontradicted_meter_covers(meter: Meter, evidence: Evidence) {
   claim implied(meter, evidence) == passed(meter, evidence)
 
   inner_meters_are_implied(meter, evidence)
-  sum_le(
-    meter.submeters,
-    submeter => passed(submeter, evidence),
-    submeter => implied(submeter, evidence),
-  )
 }
 
 proof fn faultless_row_is_sound(row: Flow, place: Place) {
@@ -114,7 +107,6 @@ proof fn faultless_row_is_sound(row: Flow, place: Place) {
   claim adds_up(meter, evidence) and row.counted.units == own_share(meter, evidence)
   claim every submeter in meter.submeters { covers_its_submeters(submeter, evidence) }
 
-  prove every submeter in meter.submeters { is_read(submeter, evidence) }
   prove every submeter in meter.submeters {
     covers_its_submeters(submeter, evidence)
       and implied(submeter, evidence) == passed(submeter, evidence)
@@ -136,10 +128,6 @@ proof fn trusted_rows_are_sound(tower: Text, rows: [Flow], outermost: [Meter], e
   prove every at in 0..rows.size {
     rows[at].tower == meters[at].tower
       and (if rows[at].fault is none { is_read(meters[at], evidence) })
-  }
-
-  prove every meter in meters {
-    if meter.tower == tower { is_read(meter, evidence) }
   }
 
   prove every at in 0..rows.size {
@@ -171,8 +159,6 @@ proof fn sound_tree_is_clear(meter: Meter, depth: Int, evidence: Evidence) {
     is_clear(place)
   }
 
-  prove adds_up(meter, evidence) by { prove meter.with_all_submeters()[0] == meter }
-
   sound_siblings_are_clear(meter.submeters, depth + 1, evidence)
   prove submetered(meter, evidence) == meter.submeters.sum(submeter => passed(submeter, evidence))
 }
@@ -186,8 +172,6 @@ proof fn sound_siblings_are_clear(siblings: [Meter], depth: Int, evidence: Evide
   claim every place in places_among(siblings, 0, depth, evidence) { is_clear(place) }
 
   if siblings.last() is some(last) {
-    prove all_meters(siblings)
-      == all_meters(siblings[..siblings.size - 1]) + last.with_all_submeters()
     sound_siblings_are_clear(siblings[..siblings.size - 1], depth, evidence)
     sound_tree_is_clear(last, depth, evidence)
   }
