@@ -6,6 +6,10 @@
   fits within the meters above it. A tower whose only intake meter is unread therefore gets nothing.
 - **May the fallback be more than the readings would have given?** Here it may. A tariff with a
   generous share rewards an unread drain meter.
+- **How much intake may the fallback rest on when meters contradict each other?** Here, what's left
+  after the largest volume that any submeter's readings imply. If a tower's meter shows 1,000, its
+  submeter 10 and the meter inside that 600, it's 400. Nothing says which meter is wrong, so the real
+  intake could be lower still. Counting nothing would be safer for the utility, and harsher.
 - **How far may meters disagree?** Here, not at all. Submeters that total 0.001 more than their
   parent are contradictory, though real meters differ by a percent or two.
 - **Is a drain meter that didn't move contradictory?** Here it isn't, since some towers discharge

@@ -62,26 +62,70 @@ pub fn amount_due(site_json: Str, tariff_json: Str) -> Text {
 
 ## What's proved
 
-These hold for every bill that `calculate` returns.
+These hold for every bill that `calculate` returns. They start from the `Site` and the `Tariff`, and
+end at the `Bill`.
+
+**Readings and meters**
+
+- A meter is read just if it has a reading on the period's first and last dates, and none of its
+  readings in the period conflict or run backward. Its volume is then the last less the first.
+  Otherwise it's in doubt, and the defect that's reported is really there.
+- The supply is the total of the utility's meters. Each of the site's meters has one row, with its
+  own id, tower and volume, and with the share and the doubt that
+  [src/meter_rules.stet](src/meter_rules.stet) defines.
+- No meter counts more than it shows, less what any one meter inside it shows. An unread one counts
+  nothing.
+- If all the supply meters are read, and none shows less than its submeters, none is in doubt. The
+  same goes for the drain meters.
+- The supply meters together never count more water than the supply, and they count exactly that
+  much if none is in doubt. The bill charges for it once as water and once as sewage.
+
+**Credits**
 
 - No tower is credited with more than its metered intake, and the towers' intakes together never
   exceed the supply.
-- The supply meters together never count more water than the supply, and they count exactly that
-  much if none is in doubt. The bill charges for it once as water and once as sewage.
 - A tower gets its intake less its drainage if it's metered on both sides, none of its meters is in
   doubt, and it drained no more than it took in. Any other tower gets just the fallback share.
+- A tower is only measured if its meters and their submeters are all read, and none of those shows
+  less than the meters inside it. Its credit is then exactly what those readings show.
+
+**Surcharges**
+
+- Every tower is set against every limit, on just its own samples of that substance in the period.
 - The surcharged mass is the discharge times the samples' mean excess over the limit, rounded down.
   It's zero if their mean is at or below the limit.
+- The discharge is the tower's drainage. If its drain meters are missing or in doubt, it's the intake
+  that wasn't credited, if that's more.
+
+**Lines**
+
+- The bill has exactly the lines that [src/charge_rules.stet](src/charge_rules.stet) lists: each
+  fixed charge, each water block that's reached, the sewage, each tower's credit and each excess.
+  Each has its own rate from the tariff.
 - Each line is its quantity times its rate, and the total is the sum of the lines. The credits never
   exceed the sewer charge, and the total is never negative.
 
+**Refusals**
+
+- A site is refused if it has no supply meter, repeats an id, names an unknown tower or meter, or has
+  an unread utility meter. The only other refusal is `TooLarge`.
+
+The proofs are about the readings, and not the real water. A wrong reading that fits with all the
+others can't be noticed, and is billed as it stands.
+
 ## What's only tested
 
-- Finding each meter's readings (and so the supply), deciding which meters are in doubt, and how the
-  supply is shared among the meters. Generated sites are checked against their real flows, with and
-  without lost readings.
-- Matching each tower with its samples and the tariff's limits, the discharge of a tower without
-  sound drain readings, the unit conversions, and which rate each line takes from the tariff.
-- That good input gets a bill, and that bad input is refused without a crash. Ranges are checked as
-  the input is read, and sums and products as they're calculated.
-- The text and the JSON that are printed, and a site with 2,000 towers.
+- That the bill matches the real flows. Generated sites are checked against theirs, with sound
+  readings, with lost, conflicting and backward ones, and with one meter that shows a wrong volume.
+- That `TooLarge` is only given for a number that doesn't fit, which reason a refused site is given,
+  and that no input causes a crash.
+- The factors that turn a volume and a concentration into a mass.
+- What only explains the bill: the reasons listed for a fallback, the mean that's displayed, and the
+  substances that have no limit.
+- Reading the JSON, the text and the JSON that are printed, and a site with 2,000 towers.
+
+## What's checked as it runs
+
+- Each number's range, that the period ends after it starts, that the water blocks go up from 0, and
+  that no substance has two limits. These are checked when a value is read or built.
+- That sums and products fit in 64 bits.

@@ -4,7 +4,7 @@ part proofs/safeguards
 
 import ./bill
 import ./meter_rules {
-  Place, are_rows_of, implied, is_read, is_contradictory, is_row_of, metered, places, places_among,
+  Place, are_rows_of, implied, is_contradictory, is_read, is_row_of, metered, places, places_among,
   places_within, shown, submetered, trusted_part,
 }
 import ./meters { Flow, Meter, all_meters, is_faultless }
@@ -51,8 +51,8 @@ spec fn is_within_readings(row: Flow, meter: Meter, evidence: Evidence) -> Bool 
     }
 }
 
-// A tower only counts as measured if all the readings behind its credit are there and
-// agree, and then the credit is just what they show.
+// A tower only counts as measured if all the readings behind its credit are there and agree,
+// and then the credit is just what they show.
 pub proof fn no_measured_credit_rests_on_a_bad_reading(site: Site, tariff: Tariff) {
   claim if bill.calculate(site, tariff) returns itemized {
     every tower in itemized.water_balance.towers {
