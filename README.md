@@ -42,23 +42,22 @@ for money and percentages. [NOTES.md](NOTES.md) has the finer rules and the open
 
 ## The library
 
-Everything in src/ but main.stet is the library, which does no input or output. Build a `Site` and a
-`Tariff`, or decode them from JSON, and call `bill.calculate`. From a file in src/:
+[waterbill.stet](waterbill.stet) is the library, which does no input or output. To use it in another
+project, run `stet add PATH utility/waterbill` there, with this folder's path and any scope. Then
+build a `Site` and a `Tariff`, or decode them from JSON, and call `calculate`:
 
 ```stet
 import json
-import ./bill
-import ./site { Site }
-import ./tariff { Tariff }
+import utility/waterbill { Site, Tariff }
 
 pub fn amount_due(site_json: Str, tariff_json: Str) -> Text {
   metering = json.decode_strict<Site>(site_json)
   prices = json.decode_strict<Tariff>(tariff_json)
-  bill.calculate(metering, prices).total.text()
+  waterbill.calculate(metering, prices).total.text()
 }
 ```
 
-`calculate` fails with a `SiteError` or with `TooLarge`. `report.render` lays a bill out as text.
+`calculate` fails with a `SiteError` or with `TooLarge`. `render` lays a bill out as text.
 
 ## What's proved
 

@@ -1,4 +1,4 @@
-// The library's entry point: `calculate` turns a site and a tariff into an itemized bill.
+// `calculate` turns a site and a tariff into an itemized bill.
 import json { Json }
 import ./charge_rules
 import ./charges

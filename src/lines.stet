@@ -35,7 +35,7 @@ pub Line is Json
 // A quantity times a rate has 9 decimal places, and money has 2.
 pub const steps_per_cent = 10_000_000
 
-pub fn Line.new(kind: Kind, subject: Str, quantity: Quantity, rate: Rate) -> Line {
+internal fn Line.new(kind: Kind, subject: Str, quantity: Quantity, rate: Rate) -> Line {
   require quantity >= 0
   claim if succeeds {
     result.kind == kind

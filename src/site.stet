@@ -19,7 +19,9 @@ pub data Site is Json {
   samples: List<Sample> = [],
 }
 
-pub spec fn Site.evidence(self) -> Evidence { Evidence { readings: @readings, period: @period } }
+internal spec fn Site.evidence(self) -> Evidence {
+  Evidence { readings: @readings, period: @period }
+}
 
 pub type SiteError =
   | no_supply_meter
@@ -44,7 +46,7 @@ SiteError is Shown {
 
 // Fails unless every id names exactly one thing. A repeated id would count the same water twice,
 // and a misspelled one would silently cost a tower its credit.
-pub fn Site.check(self) {
+internal fn Site.check(self) {
   claim succeeds == @is_valid()
 
   if @supply_meters.is_empty() { fail SiteError.no_supply_meter }
