@@ -21,18 +21,26 @@ read_as() {
   printf '{"meter":"%s","date":"2026-08-01","register":%s}' "$1" "$2"
 }
 
-# Takes a case's name and its total, and adds the variables below to a bill of 2,000,000.00.
+sample() {
+  printf '{"tower":"%s","date":"2026-07-09","substance":"%s","mg_per_l":%s}' "$1" "$2" "$3"
+}
+
+# Takes a case's name and its total. The case's variables add to these files, which by themselves
+# come to 2,000,000.00.
 expect_total() {
   cat > tariff.json <<JSON
 {"name": "T", "units": "m3", "sewer_rate": 1, "fallback_credit_percent": 0,
- "water_blocks": [{"above": 0, "rate": 1}]}
+ "fixed_charges": [{"name": "f", "amount": 0} ${charges-}],
+ "water_blocks": [{"above": 0, "rate": 1} ${blocks-}],
+ "strength_limits": [{"substance": "s", "mg_per_l": 0, "rate": 1} ${limits-}]}
 JSON
   cat > site.json <<JSON
 {"name": "S", "period": {"start": "2026-07-01", "end": "2026-08-01"},
  "towers": ["t" ${towers-}],
  "supply_meters": [{"id": "main", "submeters": [{"id": "in", "tower": "t"} ${inlets-}]}],
  "drain_meters": [{"id": "out", "tower": "t"} ${outlets-}],
- "readings": [$(read_as main 1000000), $(read_as in 1000), $(read_as out 1000) ${readings-}]}
+ "readings": [$(read_as main 1000000), $(read_as in 1000), $(read_as out 1000) ${readings-}],
+ "samples": [$(sample t s 0) ${samples-}]}
 JSON
   timeout 20 "$PROGRAM" tariff.json site.json > bill.txt || { echo "$1: exit code $?"; exit 1; }
   grep -q "^Total  *$2\$" bill.txt || { echo "$1: $(grep '^Total' bill.txt)"; exit 1; }
@@ -43,5 +51,30 @@ JSON
   inlets=$(many '{"id":"in#","tower":"t#"}')
   outlets=$(many '{"id":"out#","tower":"t#"}')
   readings=$(many "$(read_as 'in#' 5),$(read_as 'out#' 2)")
-  expect_total "towers with their own meters" 1,700,000.00
+  samples=$(many "$(sample 't#' s 500)")
+  expect_total "towers with their own meters and samples" 1,800,000.00
+)
+
+(
+  limits=$(many '{"substance":"s#","mg_per_l":1,"rate":1}')
+  samples=$(many "$(sample t 's#' 3),$(sample t 'unlimited#' 3)")
+  expect_total "substances" 2,200,000.00
+)
+
+(
+  inlets=$(many '{"id":"in#","tower":"t"}')
+  outlets=$(many '{"id":"out#","tower":"t"}')
+  expect_total "one tower's unread meters" 2,000,000.00
+)
+
+(
+  readings=$(many "$(read_as in 1000)")
+  samples=$(many "$(sample t s 100.001)")
+  expect_total "one tower's readings and samples" 2,000,100.00
+)
+
+(
+  charges=$(many '{"name":"f#","amount":1}')
+  blocks=$(many '{"above":#,"rate":2}')
+  expect_total "fixed charges and blocks" 3,099,999.00
 )
