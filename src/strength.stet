@@ -45,6 +45,7 @@ pub fn assess_all(
 
     own = by_tower.get(tower.tower) else []
     prove own == samples.filter(sample => sample.tower == tower.tower)
+    by_substance = own.group_by(sample => sample.substance)
     for done, limit in limits {
       invariant are_assessments_of(
         strengths,
@@ -54,7 +55,9 @@ pub fn assess_all(
         units,
       )
 
-      results = own.filter(each => each.substance == limit.substance).map(each => each.mg_per_l)
+      tested = by_substance.get(limit.substance) else []
+      prove tested == own.filter(sample => sample.substance == limit.substance)
+      results = tested.map(sample => sample.mg_per_l)
       strengths.push(assess(tower, results, limit, units))
     }
   }

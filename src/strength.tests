@@ -5,7 +5,8 @@ import ./quantities { Volume }
 fn assessed(drained: Volume, results: [Concentration], units: Units = :m3) -> Strength {
   flow = Flow { meter: "m", depth: 0, tower: "A", metered: drained, counted: drained, fault: none }
   limit = Limit { substance: "TDS", mg_per_l: 1000, rate: 1 }
-  assess(towers.balance("A", [flow], [flow], 0), results, limit, units)
+  side = towers.Side([flow])
+  assess(towers.balance("A", side, side, 0), results, limit, units)
 }
 
 test "only the excess over the limit counts" {

@@ -31,14 +31,31 @@ pub type TowerBalance {
 
 pub TowerBalance is Json
 
-// Takes the rows of all the site's supply meters and drain meters.
-pub fn balance(tower: Str, supply: [Flow], drains: [Flow], fallback: Percent) -> TowerBalance {
-  claim if succeeds { result.is_balance_of(tower, supply, drains) }
-  claim if succeeds { result.follows_credit_rule(fallback) }
-  claim if succeeds { result.follows_discharge_rule(drains) }
+// The rows of all the supply meters or all the drain meters, arranged so that one tower's are quick
+// to find.
+pub type Side { by_tower: Map<Text?, List<Flow>>, pub readonly flows: ProofOnly<List<Flow>> }
+  claim every flow in @flows { @by_tower.has(flow.tower) }
+  claim every tower, own in @by_tower { own == @flows.filter(flow => flow.tower == tower) }
 
-  inlets = supply.filter(flow => flow.serves(tower))
-  outlets = drains.filter(flow => flow.serves(tower))
+pub fn Side.new(flows: [Flow]) -> Side {
+  claim result.flows == flows
+
+  Side { by_tower: flows.group_by(flow => flow.tower), flows: proof_only(flows) }
+}
+
+fn Side.serving(self, tower: Str) -> [Flow] {
+  claim result == @flows.filter(flow => flow.serves(tower))
+
+  @by_tower.get(Text(tower)) else []
+}
+
+pub fn balance(tower: Str, supply: Side, drains: Side, fallback: Percent) -> TowerBalance {
+  claim if succeeds { result.is_balance_of(tower, supply.flows, drains.flows) }
+  claim if succeeds { result.follows_credit_rule(fallback) }
+  claim if succeeds { result.follows_discharge_rule(drains.flows) }
+
+  inlets = supply.serving(tower)
+  outlets = drains.serving(tower)
   intake = total_volume(inlets.map(flow => flow.counted))
   drainage = total_volume(outlets.map(flow => flow.counted))
 

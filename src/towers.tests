@@ -2,7 +2,9 @@ fn flow(meter: Str, tower: Str, counted: Volume, fault: Fault? = none) -> Flow {
   Flow { meter, depth: 0, tower: Text(tower), metered: counted, counted, fault }
 }
 
-fn tower_a(supply: [Flow], drains: [Flow]) -> TowerBalance { balance("A", supply, drains, 25) }
+fn tower_a(supply: [Flow], drains: [Flow]) -> TowerBalance {
+  balance("A", Side(supply), Side(drains), 25)
+}
 
 test "the credit is the tower's own intake less its own drainage" {
   supply = [flow("in-1", "A", 600), flow("in-2", "A", 400), flow("other", "B", 5, :above_parent)]
@@ -45,6 +47,6 @@ test "with its intake in doubt, a tower gets the fallback on what's confirmed" {
 }
 
 test "the fallback is rounded down" {
-  expect balance("A", [flow("in", "A", 0.019)], [], 10).credit == 0.001
-  expect balance("A", [flow("in", "A", 7)], [], 100).credit == 7
+  expect balance("A", Side([flow("in", "A", 0.019)]), Side([]), 10).credit == 0.001
+  expect balance("A", Side([flow("in", "A", 7)]), Side([]), 100).credit == 7
 }

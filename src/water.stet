@@ -5,7 +5,7 @@ import ./meters { Flow, Meter, counted, trace }
 import ./quantities { Percent, TooLarge, Volume, total_volume }
 import ./readings { Logbook }
 import ./site { Site, SiteError, are_distinct }
-import ./towers { TowerBalance, water_of }
+import ./towers { Side, TowerBalance, water_of }
 
 pub type WaterBalance {
   // What the utility's meters show.
@@ -72,7 +72,8 @@ fn balance_towers(
   proved require are_distinct(ids)
   claim if succeeds { result.sum(tower => tower.intake.units) <= counted(supply) }
 
-  balances = ids.map(tower => towers.balance(tower, supply, drains, fallback))
+  (supply_side, drain_side) = (Side(supply), Side(drains))
+  balances = ids.map(tower => towers.balance(tower, supply_side, drain_side, fallback))
   proof towers_share_no_water(ids, supply)
   balances
 }
