@@ -98,6 +98,7 @@ end at the `Bill`.
 
 **Lines**
 
+- The bill names the site, the period, the tariff and the units that it was worked out from.
 - The bill has exactly the lines that [src/charge_rules.stet](src/charge_rules.stet) lists: each
   fixed charge, each water block that's reached, the sewage, each tower's credit and each excess.
   Each has its own rate from the tariff.

@@ -32,6 +32,15 @@ pub Bill is Json
 pub fn calculate(site: Site, tariff: Tariff) -> Bill {
   claim if succeeds { site.is_billable() }
   claim if site.is_billable() { succeeds or fails TooLarge }
+
+  // The bill names its own site, tariff and period, and the unit that its figures are in.
+  claim if succeeds {
+    result.site == site.name
+      and result.tariff == tariff.name
+      and result.period == site.period
+      and result.units == tariff.units
+  }
+
   claim if succeeds { result.water_balance.follows_readings(site) }
   claim if succeeds {
     result.water_balance.follows_credit_rules(site.towers, tariff.fallback_credit_percent)
