@@ -1,4 +1,6 @@
-import ./fixtures { city_tariff, meter, readings_of, sample, tower_meter, two_towers }
+import ./fixtures { city_tariff, meter, reading, readings_of, sample, tower_meter, two_towers }
+import ./quantities { Rate, Volume }
+import ./tariff { Block, FixedCharge, Limit }
 
 fn itemized(bill: Bill) -> List<Text> {
   bill.lines.map(line => "{line.kind.name} {line.subject}: {line.amount}")
@@ -70,4 +72,49 @@ test "every tower is set against every limit, and charged at that limit's rate" 
     "surcharge tower B, TDS: 20.00",
     "surcharge tower B, zinc: 14.00",
   ]
+}
+
+// One tower takes in this volume and drains all of it, with 1 kg of excess in each cubic meter.
+fn site_draining(volume: Volume) -> Site {
+  Site {
+    name: "Test site",
+    period: fixtures.july(),
+    towers: ["A"],
+    supply_meters: [meter("main", [tower_meter("in", "A")])],
+    drain_meters: [tower_meter("out", "A")],
+    readings: ["main", "in", "out"].flat_map(id => [reading(id, 2, 0), reading(id, 30, volume)]),
+    samples: [sample("A", 9, "TDS", 2000)],
+  }
+}
+
+// Water, sewage and the excess all have this rate.
+fn flat_tariff(rate: Rate, fixed: Money = 0) -> Tariff {
+  Tariff {
+    ..city_tariff(),
+    fixed_charges: [FixedCharge { name: "Service", amount: fixed }],
+    water_blocks: [Block { above: 0, rate }],
+    sewer_rate: rate,
+    strength_limits: [Limit { substance: "TDS", mg_per_l: 1000, rate }],
+  }
+}
+
+test "any volume is billed at any rate, unless the total doesn't fit" (volume: Volume, rate: Rate) {
+  cents = 3 * ((i128(volume.units) * rate.units + 5_000_000) / 10_000_000)
+  if Int.of(cents) is some(total) {
+    expect calculate(site_draining(volume), flat_tariff(rate)).total.units == total
+  } else {
+    expect calculate(site_draining(volume), flat_tariff(rate)) fails TooLarge {}
+  }
+}
+
+test "the largest volume, total and fixed charge are billed, and a cent more is refused" {
+  expect calculate(site_draining(9_223_372_036_854_775.807), flat_tariff(1)).total
+    == 27_670_116_110_564_327.43
+
+  site = site_draining(3_074_457_345_618_258.602)
+  expect calculate(site, flat_tariff(10, 0.01)).total == 92_233_720_368_547_758.07
+  expect calculate(site, flat_tariff(10, 0.02)) fails TooLarge {}
+
+  expect calculate(site, flat_tariff(0, 9_223_372_036_854.77)).total == 9_223_372_036_854.77
+  expect calculate(site, flat_tariff(0, 9_223_372_036_854.78)) fails TooLarge {}
 }
