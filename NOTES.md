@@ -5,11 +5,24 @@
   credit may never exceed what entered, so the share is only of the intake that was read and that
   fits within the meters above it. A tower whose only intake meter is unread therefore gets nothing.
 - **May the fallback be more than the readings would have given?** Here it may. A tariff with a
-  generous share rewards an unread drain meter.
+  generous share rewards an unread drain meter. At 25%, a tower that takes in 1,000 is credited with
+  nothing if it drains 1,000, and with 250 if it drains 1,000.001.
 - **How much intake may the fallback rest on when meters contradict each other?** Here, what's left
   after the largest volume that any submeter's readings imply. If a tower's meter shows 1,000, its
   submeter 10 and the meter inside that 600, it's 400. Nothing says which meter is wrong, so the real
-  intake could be lower still. Counting nothing would be safer for the utility, and harsher.
+  intake could be as low as 0, and the fallback would then exceed what entered. Only counting nothing
+  rules that out, and then a disagreement of 0.001 would cost a tower its whole credit.
+- **Does a shared drain that shows too much contradict the towers?** Here it doesn't, since the rest
+  could be rain or other sewage. If the supply and a tower's intake are 1,000, its drain meter shows 0
+  and the drain below that shows 1,000, all 1,000 is credited, with no note. The alternative is the
+  fallback whenever the drains show more than the supply less the credits.
+- **What's surcharged if a tower's intake and drain are both unread?** Here nothing, however strong
+  its samples are, and the bill shows an excess of 0. So withholding both readings pays wherever the
+  surcharge is more than the credit. The alternatives are to refuse the bill, or to use the water
+  that the meter above the tower leaves unexplained.
+- **May a surcharge be on more water than the drains show?** Here it may. A tower that takes in 1,000
+  and has an unread drain meter is surcharged on 750 at a 25% fallback, even if the drain below that
+  meter shows only 100. The alternative is to cap it at the nearest read meter downstream.
 - **How far may meters disagree?** Here, not at all. Submeters that total 0.001 more than their
   parent are contradictory, though real meters differ by a percent or two.
 - **Is a drain meter that didn't move contradictory?** Here it isn't, since some towers discharge
@@ -20,7 +33,7 @@
   period, so a weak sample offsets a strong one of the same tower and substance.
 
 ## Rules that must always hold
-1. A tower is never credited with more water than entered it.
+1. A tower is never credited with more water than entered it, as far as its meters can tell.
 2. Water that passes through nested meters is counted once.
 3. A tower with missing or contradictory readings gets only the tariff's fallback credit. Any other
    tower is credited with exactly its intake less its drainage.
@@ -32,10 +45,11 @@
 - If one of the utility's own meters is unread, there's no bill. If its submeters show more than it
   does, it's still what the bill is based on.
 - A meter is unread if it lacks a reading on the period's first or last date, has two different
-  readings on one date, or runs backward within the period. Nothing is estimated, and a register that
-  rolled over or was replaced counts as running backward.
+  readings on one date, or runs backward within the period. Nothing is estimated. A register that
+  rolled over or was replaced counts as running backward if it shows less, and otherwise isn't noticed.
 - Readings outside the period are ignored. So are samples before its first date, or on or after its
-  last, which belong to other bills.
+  last, which belong to other bills. The bill doesn't mention them, but their ids have to be known.
+- Each of a tower's samples counts equally in the mean, even one that's repeated.
 - When submeters show more than their parent, each is in doubt and is reduced by the whole overrun.
   Meters further down are in doubt only if their water no longer fits.
 - A meter that shows less than its submeters also puts its parent in doubt, since the parent's share
@@ -54,4 +68,7 @@
 - A charge is rounded to the nearest cent, with halves going up. Credits, fallback volumes and excess
   masses are rounded down.
 - Fixed charges and water blocks aren't prorated by the period's length.
-- The JSON reader refuses meters that are nested more than a few hundred deep.
+- A bill is refused as too large if a volume, a mass, a line or the running total doesn't fit in 64
+  bits, or if a fixed charge is above 9,223,372,036,854.77.
+- The JSON reader refuses meters that are nested more than a few hundred deep. A site that's built in
+  code has no such limit, but its time grows with the square of its depth.

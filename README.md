@@ -111,18 +111,22 @@ end at the `Bill`.
   an unread utility meter. The only other refusal is `TooLarge`.
 
 The proofs are about the readings, and not the real water. A wrong reading that fits with all the
-others can't be noticed, and is billed as it stands.
+others can't be noticed, and is billed as it stands. Where meters contradict each other, a fallback
+can rest on the wrong one, and so exceed the real intake. The drains are only compared with the
+supply tower by tower, and not for the site as a whole.
 
 ## What's only tested
 
 - That the bill matches the real flows. Generated sites are checked against theirs, with sound
   readings, with lost, conflicting and backward ones, and with one meter that shows a wrong volume.
 - That `TooLarge` is only given for a number that doesn't fit, which reason a refused site is given,
-  and that no input causes a crash.
+  and that a damaged site file causes no crash.
 - The factors that turn a volume and a concentration into a mass.
 - What only explains the bill: the reasons listed for a fallback, the mean that's displayed, and the
   substances that have no limit.
 - Reading the JSON, the text and the JSON that are printed, and a site with 2,000 towers.
+- That the time stays short when a list in the input has 100,000 items.
+- That another project can add the library and call it.
 
 ## What's checked as it runs
 
