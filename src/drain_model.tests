@@ -1,0 +1,150 @@
+// Draws drains of any shape, whose meters are right, wrong or unread, and checks their bills
+// against a slow model that takes the steps in NOTES.md one by one. Volumes are in liters, and are
+// small so that they often tie.
+import ./bill
+import ./fixtures { city_tariff, july, meter, readings_of, tower_meter }
+import ./meters { Flow, Meter }
+import ./quantities { Quantity }
+import ./readings { Reading }
+import ./site { Site }
+
+type Tower = a | b
+type Liters = Int where 0 <= it <= 12
+type Dial = unread | right | wrong(Liters)
+
+// A drain meter, and the water that really passes through it and through none of its submeters.
+// `parent` picks one of the drains before it, or none.
+data Drain { parent: u8, tower: Tower?, liters: Liters, dial: Dial }
+
+// A submeter of the utility's meter.
+data Inlet { tower: Tower, tens_of_liters: Liters, is_read: Bool }
+
+data World { inlets: List<Inlet>, drains: List<Drain> }
+
+fn World.positions(self) -> List<Int> { List.filled_by(@drains.size, at => at) }
+
+fn World.parent(self, at: Int) -> Int? {
+  steps_back = Int(@drains[at].parent) % (at + 1)
+  if steps_back == 0 { none } else { at - steps_back }
+}
+
+fn World.children(self, parent: Int?) -> List<Int> {
+  @positions().filter(at => @parent(at) == parent)
+}
+
+// The nearest comes first.
+fn World.downstream(self, at: Int) -> List<Int> {
+  parent = @parent(at) else return []
+  [parent] + @downstream(parent)
+}
+
+fn World.passed(self, at: Int) -> Int {
+  @drains[at].liters + @children(at).sum(child => @passed(child))
+}
+
+fn World.shown(self, at: Int) -> Int? {
+  match @drains[at].dial {
+    :unread => none
+    :right => @passed(at)
+    :wrong(liters) => liters
+  }
+}
+
+fn World.submetered(self, at: Int) -> Int {
+  @children(at).sum(child => max(@shown(child) else 0, @submetered(child)))
+}
+
+fn World.meters_inside(self, parent: Int?) -> List<Meter> {
+  @children(parent).map(at => Meter {
+    id: "out{at}",
+    tower: @drains[at].tower.map(tower => Text(tower.name)),
+    submeters: @meters_inside(at),
+  })
+}
+
+fn read_as(id: Str, liters: Int) -> List<Reading> { readings_of([(id, Quantity.units(liters))]) }
+
+fn World.site(self) -> Site {
+  var inlets = List<Meter>()
+  var readings = read_as("main", @inlets.sum(inlet => 10 * inlet.tens_of_liters))
+  for at, inlet in @inlets {
+    inlets.push(tower_meter("in{at}", inlet.tower.name))
+    if inlet.is_read {
+      readings.append(read_as("in{at}", 10 * inlet.tens_of_liters))
+    }
+  }
+
+  for at in @positions() {
+    if @shown(at) is some(liters) { readings.append(read_as("out{at}", liters)) }
+  }
+
+  Site {
+    name: "Model",
+    period: july(),
+    towers: ["a", "b"],
+    supply_meters: [meter("main", inlets)],
+    drain_meters: @meters_inside(none),
+    readings,
+  }
+}
+
+fn World.nearest_sound_meter(self, from: Int) -> Int? {
+  ([from] + @downstream(from)).first_where(
+    at => @shown(at) is some(liters) and liters >= @submetered(at)
+  )
+}
+
+fn World.is_inside_any(self, at: Int, others: [Int]) -> Bool {
+  @downstream(at).any(below => others.has(below))
+}
+
+fn World.ceiling(self, tower: Tower, rows: [Flow]) -> Int? {
+  var nearest = List<Int>()
+  for at, drain in @drains {
+    if drain.tower == tower { nearest.push_unique(try @nearest_sound_meter(at)) }
+  }
+
+  if nearest.is_empty() { return none }
+  outermost = nearest.filter(at => not @is_inside_any(at, nearest))
+  others = @positions()
+    .filter(at => @drains[at].tower != tower and @is_inside_any(at, outermost))
+    .map(at => "out{at}")
+  outermost.filter_map(at => @shown(at)).sum()
+    - rows.filter(row => others.has(row.meter)).sum(row => row.counted.units)
+}
+
+test "whatever the drains show, a discharge is held to its ceiling and no lower" (world: World) {
+  water = bill.calculate(world.site(), city_tariff()).water_balance
+  for at, tower in Tower.all {
+    balance = water.towers[at]
+    own = water.drains.filter(row => row.serves(tower.name))
+    estimate = if own.size > 0 and own.all(row => row.fault is none) {
+      balance.drainage.units
+    } else {
+      max(balance.drainage.units, balance.intake.units - balance.credit.units)
+    }
+
+    expect balance.discharge.units
+      == min(estimate, world.ceiling(tower, water.drains) else estimate)
+    expect balance.discharge >= balance.drainage
+  }
+}
+
+test "a tower isn't surcharged on more than really left through an outfall that's read" (
+  generated: World,
+) {
+  // The outfall comes first, every other drain leads to it, and no meter is wrong.
+  var world = generated
+  world.drains.insert(0, Drain { parent: 0, tower: none, liters: 0, dial: :right })
+  for at in 1..world.drains.size {
+    if world.parent(at) is none { world.drains[at].parent = 1 }
+    if world.drains[at].dial is :wrong(_) { world.drains[at].dial = :unread }
+  }
+
+  water = bill.calculate(world.site(), city_tariff()).water_balance
+  for at, tower in Tower.all {
+    if world.drains.any(drain => drain.tower == tower) {
+      expect water.towers[at].discharge.units <= world.passed(0)
+    }
+  }
+}
