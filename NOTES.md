@@ -20,9 +20,6 @@
   its samples are, and the bill shows an excess of 0. So withholding both readings pays wherever the
   surcharge is more than the credit. The alternatives are to refuse the bill, or to use the water
   that the meter above the tower leaves unexplained.
-- **May a surcharge be on more water than the drains show?** Here it may. A tower that takes in 1,000
-  and has an unread drain meter is surcharged on 750 at a 25% fallback, even if the drain below that
-  meter shows only 100. The alternative is to cap it at the nearest read meter downstream.
 - **How far may meters disagree?** Here, not at all. Submeters that total 0.001 more than their
   parent are contradictory, though real meters differ by a percent or two.
 - **Is a drain meter that didn't move contradictory?** Here it isn't, since some towers discharge
@@ -40,6 +37,8 @@
 4. I pay a strength surcharge only on the excess over a limit, and nothing at or below it.
 5. Credits never come to more than the sewer charge that they reduce.
 6. The bill adds up: each line is its quantity times its rate, and the total is the sum of the lines.
+7. No tower is surcharged on more water than its ceiling, or on less than its drainage.
+8. A ceiling changes no intake, drainage, credit or basis, and never raises a bill's total.
 
 ## Other rules
 - If one of the utility's own meters is unread, there's no bill. If its submeters show more than it
@@ -62,7 +61,12 @@
 - A tower with no intake meter or no drain meter gets the fallback credit.
 - Surcharges are charged on a tower's metered drainage, even if that exceeds its intake. If its drain
   meters are missing or in doubt, they're charged on the intake that wasn't credited, or on what those
-  meters do count if that's more.
+  meters do count if that's more. That discharge is then held to the tower's ceiling.
+- A tower's ceiling takes three steps. For each of its drain meters, take the nearest meter, itself or
+  one downstream, that's read and doesn't show less than its submeters, at any depth. Add up those
+  meters' volumes, counting a shared one once and leaving out any that's inside another of them. Take
+  off what's counted at every meter inside them, at any depth, that doesn't serve this tower.
+- There's no ceiling if the tower has no drain meter, or if the first step finds nothing for one.
 - Ids and substances are matched exactly. A repeated or unknown id is refused, and so is an unknown
   field. A sampled substance that the tariff doesn't limit is only noted on the bill.
 - A charge is rounded to the nearest cent, with halves going up. Credits, fallback volumes and excess

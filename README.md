@@ -40,6 +40,11 @@ the input, 2 for a wrong argument or an unreadable file, and 3 if the output was
 Numbers are exact, with up to 3 decimal places for volumes, 4 for concentrations, 6 for rates and 2
 for money and percentages. [NOTES.md](NOTES.md) has the finer rules and the open questions.
 
+A tower whose drain meters are in doubt is surcharged on the intake that it isn't credited with, up
+to a *ceiling*: the water that its own drain meters, or those downstream, leave room for. The readings
+can't say how two unread towers split an outfall. Each gets its own ceiling, so together they can be
+surcharged on more than the outfall shows.
+
 ## The library
 
 [waterbill.stet](waterbill.stet) is the library, which does no input or output. To use it in another
@@ -94,7 +99,9 @@ end at the `Bill`.
 - The surcharged mass is the discharge times the samples' mean excess over the limit, rounded down.
   It's zero if their mean is at or below the limit.
 - The discharge is the tower's drainage. If its drain meters are missing or in doubt, it's the intake
-  that wasn't credited, if that's more.
+  that wasn't credited, if that's more. It's then held to the ceiling that
+  [src/ceiling_rules.stet](src/ceiling_rules.stet) defines, if the tower has one. It's never less than
+  the drainage.
 
 **Lines**
 
@@ -119,6 +126,7 @@ supply tower by tower, and not for the site as a whole.
 
 - That the bill matches the real flows. Generated sites are checked against theirs, with sound
   readings, with lost, conflicting and backward ones, and with one meter that shows a wrong volume.
+- That the ceiling, which is defined from the outfalls up, is what the three steps in NOTES.md give.
 - That `TooLarge` is only given for a number that doesn't fit, which reason a refused site is given,
   and that a damaged site file causes no crash.
 - The factors that turn a volume and a concentration into a mass.

@@ -46,6 +46,7 @@ pub fn calculate(site: Site, tariff: Tariff) -> Bill {
     result.water_balance.follows_credit_rules(site.towers, tariff.fallback_credit_percent)
   }
 
+  claim if succeeds { result.water_balance.follows_discharge_rule(site) }
   claim if succeeds { result.assesses_every_discharge(site, tariff) }
 
   claim if succeeds {

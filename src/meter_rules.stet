@@ -78,6 +78,20 @@ pub spec fn trusted_part(meter: Meter, overrun: Int, evidence: Evidence) -> Int 
   min(shown(meter, evidence), max(implied(meter, evidence) - overrun, 0))
 }
 
+// The water that's counted at a meter.
+pub spec fn share_at(meter: Meter, trusted: Int, evidence: Evidence) -> Int {
+  if has_hidden_branch(meter, evidence) { 0 } else { max(trusted - submetered(meter, evidence), 0) }
+}
+
+// The water that's counted for a tower.
+pub spec fn water_at(tower: Text, listed: [Place]) -> Int {
+  listed.sum(place => if place.meter.tower == tower {
+    share_at(place.meter, place.trusted, place.evidence)
+  } else {
+    0
+  })
+}
+
 pub spec fn are_rows_of(flows: [Flow], places: [Place]) -> Bool {
   flows.size == places.size and every at in 0..flows.size { is_row_of(flows[at], places[at]) }
 }
@@ -85,18 +99,12 @@ pub spec fn are_rows_of(flows: [Flow], places: [Place]) -> Bool {
 pub spec fn is_row_of(flow: Flow, place: Place) -> Bool {
   opaque
   Place { meter, evidence, .. } = place
-  share = if has_hidden_branch(meter, evidence) {
-    0
-  } else {
-    max(place.trusted - submetered(meter, evidence), 0)
-  }
-
   flow.meter == meter.id
     and flow.tower == meter.tower
     and flow.depth == place.depth
     and (flow.metered is not none) == is_read(meter, evidence)
     and (if flow.metered is some(volume) { volume.units == metered(meter, evidence) })
-    and flow.counted.units == share
+    and flow.counted.units == share_at(meter, place.trusted, evidence)
     and is_fault_of(flow.fault, place)
 }
 

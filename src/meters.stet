@@ -50,15 +50,15 @@ pub fn Flow.serves(self, tower: Str) -> Bool { @tower is some(name) and name == 
 
 // A meter with its volume. One that's unread is taken to pass just what its submeters do, so that
 // they're still checked against the meters above it.
-type Gauge {
-  id: Text,
-  volume: Volume,
-  defect: Defect?,
-  tower: Text?,
-  submeters: List<Gauge>,
-  submetered: Volume,
-  meter: ProofOnly<Meter>,
-  evidence: ProofOnly<Evidence>,
+pub type Gauge {
+  pub readonly id: Text,
+  pub readonly volume: Volume,
+  pub readonly defect: Defect?,
+  pub readonly tower: Text?,
+  pub readonly submeters: List<Gauge>,
+  pub readonly submetered: Volume,
+  pub readonly meter: ProofOnly<Meter>,
+  pub readonly evidence: ProofOnly<Evidence>,
 }
   claim @submetered.units == implied_by(@submeters)
 
@@ -74,7 +74,24 @@ type Gauge {
 // leave room for the larger volume.
 fn Gauge.implied(self) -> Volume { max(@volume, @submetered) }
 
-fn gauge(meter: Meter, logbook: Logbook) -> Gauge {
+// It's read, and doesn't show less than its submeters.
+pub fn Gauge.is_reliable(self) -> Bool { @defect is none and @volume >= @submetered }
+
+// What's left of its volume when it and its siblings imply `overrun` more than reached them.
+pub fn Gauge.trusted_part(self, overrun: Volume) -> Volume {
+  min(@volume, remainder(@implied(), overrun))
+}
+
+// The part of `trusted` that's counted at this meter.
+pub fn Gauge.share(self, trusted: Volume) -> Volume {
+  if @has_hidden_branch() { 0 } else { remainder(trusted, @submetered) }
+}
+
+fn Gauge.has_hidden_branch(self) -> Bool {
+  @submeters.any(submeter => submeter.may_divert_from(@tower))
+}
+
+pub fn gauge(meter: Meter, logbook: Logbook) -> Gauge {
   claim if succeeds {
     result.meter == meter and result.evidence == logbook.evidence
   }
@@ -143,8 +160,7 @@ fn trace_siblings(siblings: [Gauge], overrun: Volume, depth: Size) -> List<Flow>
     invariant if overrun == 0 and is_faultless(flows) { counted(flows) == shown(siblings[..at]) }
     invariant are_rows_of(flows, places_of(siblings[..at], overrun.units, depth))
 
-    room = remainder(each.implied(), overrun)
-    flows.append(each.trace(min(each.volume, room), depth))
+    flows.append(each.trace(each.trusted_part(overrun), depth))
   }
 
   flows
@@ -158,14 +174,13 @@ fn Gauge.trace(self, trusted: Volume, depth: Size) -> List<Flow> {
     are_rows_of(result, places_within(@meter, trusted.units, depth, @evidence))
   }
 
-  has_hidden_branch = @submeters.any(submeter => submeter.may_divert_from(@tower))
   fault: Fault? = if @defect is some(defect) {
     :unread(defect)
   } else if @submetered > @volume {
     :below_submeters
   } else if trusted < @volume {
     :above_parent
-  } else if has_hidden_branch {
+  } else if @has_hidden_branch() {
     :hidden_branch
   } else if @submeters.any(submeter => submeter.submetered > submeter.volume) {
     :contradictory_submeter
@@ -178,7 +193,7 @@ fn Gauge.trace(self, trusted: Volume, depth: Size) -> List<Flow> {
     depth,
     tower: @tower,
     metered: if @defect is none { @volume } else { none },
-    counted: if has_hidden_branch { 0 } else { remainder(trusted, @submetered) },
+    counted: @share(trusted),
     fault,
   }
 

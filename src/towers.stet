@@ -1,7 +1,8 @@
 // Balances a tower's intake against its drainage, and determines its evaporation credit.
 import json { Json }
+import ./ceilings { Headroom }
 import ./meters { Fault, Flow }
-import ./quantities { Percent, Volume, remainder, total_volume }
+import ./quantities { Percent, Quantity, Volume, remainder, total_volume }
 
 // Why a tower gets the fallback credit.
 pub type Problem =
@@ -29,6 +30,9 @@ pub type TowerBalance {
   // A tower is never credited with more water than entered it.
   claim @credit <= @intake
 
+  // No ceiling lets it off the water that it's known to have drained.
+  claim @discharge >= @drainage
+
 pub TowerBalance is Json
 
 // The rows of all the supply meters or all the drain meters, arranged so that one tower's are quick
@@ -49,10 +53,23 @@ fn Side.serving(self, tower: Str) -> [Flow] {
   @by_tower.get(Text(tower)) else []
 }
 
-pub fn balance(tower: Str, supply: Side, drains: Side, fallback: Percent) -> TowerBalance {
+pub fn balance(
+  tower: Str,
+  supply: Side,
+  drains: Side,
+  fallback: Percent,
+  headroom: Headroom?,
+) -> TowerBalance {
   claim if succeeds { result.is_balance_of(tower, supply.flows, drains.flows) }
   claim if succeeds { result.follows_credit_rule(fallback) }
-  claim if succeeds { result.follows_discharge_rule(drains.flows) }
+  claim if succeeds {
+    result.discharge.units
+      == if headroom is some(room) {
+        min(result.estimated_discharge(drains.flows), result.drainage.units + room)
+      } else {
+        result.estimated_discharge(drains.flows)
+      }
+  }
 
   inlets = supply.serving(tower)
   outlets = drains.serving(tower)
@@ -66,8 +83,13 @@ pub fn balance(tower: Str, supply: Side, drains: Side, fallback: Percent) -> Tow
 
   credit = if problems.is_empty() { intake - drainage } else { fallback_credit(intake, fallback) }
 
-  // An unread drain meter mustn't erase the surcharge, so what isn't credited counts as discharged.
-  discharge = if drain_problems.is_empty() { drainage } else { max(drainage, intake - credit) }
+  // An unread drain meter mustn't erase the surcharge, so what isn't credited counts as discharged,
+  // as far as the drains leave room for it.
+  var discharge = if drain_problems.is_empty() { drainage } else { max(drainage, intake - credit) }
+  if headroom is some(room) and room < (discharge - drainage).units {
+    discharge = drainage + Quantity.units(Int(room))
+  }
+
   TowerBalance { tower, intake, drainage, credit, discharge, problems }
 }
 
@@ -112,11 +134,12 @@ pub spec fn TowerBalance.follows_credit_rule(self, fallback: Percent) -> Bool {
   }
 }
 
-// Without sound drain readings, a tower discharges at least the intake that it isn't credited with.
-pub spec fn TowerBalance.follows_discharge_rule(self, drains: [Flow]) -> Bool {
+// The discharge before it's held to a ceiling. Without sound drain readings, that's at least the
+// intake that the tower isn't credited with.
+pub spec fn TowerBalance.estimated_discharge(self, drains: [Flow]) -> Int {
   if is_metered(@tower, drains) {
-    @discharge == @drainage
+    @drainage.units
   } else {
-    @discharge.units == max(@drainage.units, @intake.units - @credit.units)
+    max(@drainage.units, @intake.units - @credit.units)
   }
 }

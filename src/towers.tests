@@ -3,7 +3,7 @@ fn flow(meter: Str, tower: Str, counted: Volume, fault: Fault? = none) -> Flow {
 }
 
 fn tower_a(supply: [Flow], drains: [Flow]) -> TowerBalance {
-  balance("A", Side(supply), Side(drains), 25)
+  balance("A", Side(supply), Side(drains), 25, none)
 }
 
 test "the credit is the tower's own intake less its own drainage" {
@@ -47,6 +47,6 @@ test "with its intake in doubt, a tower gets the fallback on what's confirmed" {
 }
 
 test "the fallback is rounded down" {
-  expect balance("A", Side([flow("in", "A", 0.019)]), Side([]), 10).credit == 0.001
-  expect balance("A", Side([flow("in", "A", 7)]), Side([]), 100).credit == 7
+  expect balance("A", Side([flow("in", "A", 0.019)]), Side([]), 10, none).credit == 0.001
+  expect balance("A", Side([flow("in", "A", 7)]), Side([]), 100, none).credit == 7
 }

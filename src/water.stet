@@ -1,6 +1,8 @@
 // The water balance of a whole site: what was supplied, where it went, and what's credited.
 import json { Json }
-import ./meter_rules { are_rows_of, is_read, metered, places }
+import ./ceiling_rules { ceiling, has_ceiling }
+import ./ceilings { Headroom, headroom_by_tower }
+import ./meter_rules { Place, are_rows_of, is_read, metered, places, water_at }
 import ./meters { Flow, Meter, counted, trace }
 import ./quantities { Percent, TooLarge, Volume, total_volume }
 import ./readings { Logbook }
@@ -33,13 +35,21 @@ pub fn balance(site: Site, fallback: Percent) -> WaterBalance {
   claim if site.is_billable() { succeeds or fails TooLarge }
   claim if succeeds { result.follows_credit_rules(site.towers, fallback) }
   claim if succeeds { result.follows_readings(site) }
+  claim if succeeds { result.follows_discharge_rule(site) }
 
   site.check()
   logbook = Logbook(site.readings, site.period)
   supplied = total_supplied(site.supply_meters, logbook)
   supply = trace(site.supply_meters, logbook)
   drains = trace(site.drain_meters, logbook)
-  balances = balance_towers(site.towers, supply, drains, fallback)
+  headroom = headroom_by_tower(site.drain_meters, logbook)
+  balances = balance_towers(site.towers, supply, drains, fallback, headroom)
+  prove every each in balances {
+    each.drainage.units == water_at(each.tower, places(site.drain_meters, site.evidence()))
+  } by {
+    rows_hold_the_water(each.tower, drains, places(site.drain_meters, site.evidence()))
+  }
+
   WaterBalance { supplied, supply, drains, towers: balances }
 }
 
@@ -53,13 +63,26 @@ pub spec fn WaterBalance.follows_readings(self, site: Site) -> Bool {
     and are_rows_of(@drains, places(site.drain_meters, evidence))
 }
 
-// Every tower is here, with the water of its own meters, and the credit and discharge that their
-// state calls for.
+// Every tower is here, with the water of its own meters, and the credit that their state calls for.
 pub spec fn WaterBalance.follows_credit_rules(self, ids: [Text], fallback: Percent) -> Bool {
   @towers.size == ids.size and every at in 0..ids.size {
     @towers[at].is_balance_of(ids[at], @supply, @drains)
       and @towers[at].follows_credit_rule(fallback)
-      and @towers[at].follows_discharge_rule(@drains)
+  }
+}
+
+// Each tower's discharge is its estimate, or its ceiling if that's less.
+pub spec fn WaterBalance.follows_discharge_rule(self, site: Site) -> Bool {
+  every each in @towers {
+    each.discharge.units
+      == if has_ceiling(each.tower, site.drain_meters, site.evidence()) {
+        min(
+          each.estimated_discharge(@drains),
+          ceiling(each.tower, site.drain_meters, site.evidence()),
+        )
+      } else {
+        each.estimated_discharge(@drains)
+      }
   }
 }
 
@@ -68,12 +91,14 @@ fn balance_towers(
   supply: [Flow],
   drains: [Flow],
   fallback: Percent,
+  headroom: Map<Text, Headroom>,
 ) -> List<TowerBalance> {
   proved require are_distinct(ids)
   claim if succeeds { result.sum(tower => tower.intake.units) <= counted(supply) }
 
   (supply_side, drain_side) = (Side(supply), Side(drains))
-  balances = ids.map(tower => towers.balance(tower, supply_side, drain_side, fallback))
+  balances =
+    ids.map(tower => towers.balance(tower, supply_side, drain_side, fallback, headroom.get(tower)))
   proof towers_share_no_water(ids, supply)
   balances
 }
@@ -99,6 +124,11 @@ fn utility_volume(meter: Meter, logbook: Logbook) -> Volume {
     :measured(volume) => volume
     :unread(defect) => fail SiteError.utility_meter_unread(meter.id, defect)
   }
+}
+
+proof fn rows_hold_the_water(tower: Text, flows: [Flow], listed: [Place]) {
+  require are_rows_of(flows, listed)
+  claim water_of(tower, flows) == water_at(tower, listed)
 }
 
 proof fn towers_share_no_water(ids: [Text], flows: [Flow]) {

@@ -80,7 +80,7 @@ test "nor is a drainage that's worked out from one" {
   }
 
   tower = balance(site, 20).towers[0]
-  expect (tower.drainage, tower.credit, tower.discharge) == (400, 600, 2400)
+  expect (tower.drainage, tower.credit, tower.discharge) == (400, 600, 990)
   expect tower.problems
     == [:faulty_meter(towers.FaultyMeter { meter: "outer", fault: :contradictory_submeter })]
 }

@@ -55,6 +55,16 @@ JSON
   expect_total "towers with their own meters and samples" 1,800,000.00
 )
 
+# Each tower's ceiling is the whole outfall, 2 of the 5 that it took in.
+(
+  towers=$(many '"t#"')
+  inlets=$(many '{"id":"in#","tower":"t#"}')
+  outlets=',{"id":"outfall","submeters":[{"id":"rain"}'$(many '{"id":"out#","tower":"t#"}')']}'
+  readings=,$(read_as outfall 2)$(many "$(read_as 'in#' 5)")
+  samples=$(many "$(sample 't#' s 500)")
+  expect_total "unread towers that share an outfall" 2,100,000.00
+)
+
 (
   limits=$(many '{"substance":"s#","mg_per_l":1,"rate":1}')
   samples=$(many "$(sample t 's#' 3),$(sample t 'unlimited#' 3)")

@@ -1,7 +1,7 @@
 // Connects gauges with the meters that they were made from, for the proofs in meters.stet.
 part of meters
 
-spec fn are_gauges_of(gauges: [Gauge], meters: [Meter], evidence: Evidence) -> Bool {
+pub spec fn are_gauges_of(gauges: [Gauge], meters: [Meter], evidence: Evidence) -> Bool {
   gauges.size == meters.size and every at in 0..gauges.size {
     gauges[at].meter == meters[at] and gauges[at].evidence == evidence
   }
