@@ -102,6 +102,8 @@ end at the `Bill`.
   that wasn't credited, if that's more. It's then held to the ceiling that
   [src/ceiling_rules.stet](src/ceiling_rules.stet) defines, if the tower has one. It's never less than
   the drainage.
+- A tower with drain meters is never surcharged on more than the outfalls that they lead to show, if
+  those are read and none shows less than its submeters.
 
 **Lines**
 

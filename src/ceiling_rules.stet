@@ -58,6 +58,8 @@ pub spec fn ceiling_within(tower: Text, meter: Meter, trusted: Int, evidence: Ev
 
 // What's counted at this meter and those inside it, apart from the ones that serve the tower.
 pub spec fn counted_for_others(tower: Text, meter: Meter, trusted: Int, evidence: Evidence) -> Int {
+  claim result >= 0
+
   overrun = max(submetered(meter, evidence) - trusted, 0)
   here = if meter.tower == tower { 0 } else { share_at(meter, trusted, evidence) }
   here + meter.submeters.sum(

@@ -3,6 +3,7 @@
 part proofs/safeguards
 
 import ./bill
+import ./ceiling_rules { carries, ceiling, ceiling_within, has_ceiling }
 import ./meter_rules {
   Place, are_rows_of, implied, is_contradictory, is_read, is_row_of, metered, places, places_among,
   places_within, shown, submetered, trusted_part,
@@ -142,4 +143,35 @@ pub proof fn sound_readings_are_never_doubted(site: Site, tariff: Tariff) {
 
 spec fn all_add_up(outermost: [Meter], evidence: Evidence) -> Bool {
   every meter in all_meters(outermost) { adds_up(meter, evidence) }
+}
+
+// If the outfalls that a tower drains through can be believed, it isn't surcharged on more than
+// they show, whatever is wrong with the meters inside them.
+pub proof fn no_tower_is_surcharged_on_water_that_never_left(site: Site, tariff: Tariff) {
+  claim if bill.calculate(site, tariff) returns itemized {
+    every tower in itemized.water_balance.towers { fits_its_outfalls(tower, site) }
+  }
+
+  if bill.calculate(site, tariff) returns itemized {
+    prove every tower in itemized.water_balance.towers { fits_its_outfalls(tower, site) } by {
+      ceiling_fits_the_outfalls(tower.tower, site.drain_meters, site.evidence())
+    }
+  }
+}
+
+spec fn fits_its_outfalls(balance: TowerBalance, site: Site) -> Bool {
+  used = outfalls_of(balance.tower, site.drain_meters)
+  if are_believable(used, site.evidence()) {
+    balance.discharge.units <= used.sum(outfall => passed(outfall, site.evidence()))
+  }
+}
+
+spec fn outfalls_of(tower: Text, outfalls: [Meter]) -> [Meter] {
+  outfalls.filter(outfall => carries(outfall, tower))
+}
+
+spec fn are_believable(outfalls: [Meter], evidence: Evidence) -> Bool {
+  outfalls.size > 0 and every outfall in outfalls {
+    is_read(outfall, evidence) and not is_contradictory(outfall, evidence)
+  }
 }
