@@ -2,14 +2,17 @@
 // against a slow model that takes the steps in NOTES.md one by one. Volumes are in liters, and are
 // small so that they often tie.
 import ./bill
-import ./fixtures { city_tariff, july, meter, readings_of, tower_meter }
+import ./fixtures { city_tariff, july, meter, readings_of, sample, tower_meter }
 import ./meters { Flow, Meter }
 import ./quantities { Quantity }
 import ./readings { Reading }
+import ./report
 import ./site { Site }
+import ./water { WaterBalance }
 
 type Tower = a | b
 type Liters = Int where 0 <= it <= 12
+type Day = Int where 1 <= it <= 31
 type Dial = unread | right | wrong(Liters)
 
 // A drain meter, and the water that really passes through it and through none of its submeters.
@@ -19,7 +22,7 @@ data Drain { parent: u8, tower: Tower?, liters: Liters, dial: Dial }
 // A submeter of the utility's meter.
 data Inlet { tower: Tower, tens_of_liters: Liters, is_read: Bool }
 
-data World { inlets: List<Inlet>, drains: List<Drain> }
+data World { inlets: List<Inlet>, drains: List<Drain>, samples: List<(Tower, Day)> }
 
 fn World.positions(self) -> List<Int> { List.filled_by(@drains.size, at => at) }
 
@@ -85,6 +88,7 @@ fn World.site(self) -> Site {
     supply_meters: [meter("main", inlets)],
     drain_meters: @meters_inside(none),
     readings,
+    samples: @samples.map(((tower, day)) => sample(tower.name, day, "TDS", 2000)),
   }
 }
 
@@ -113,12 +117,16 @@ fn World.ceiling(self, tower: Tower, rows: [Flow]) -> Int? {
     - rows.filter(row => others.has(row.meter)).sum(row => row.counted.units)
 }
 
+fn is_sound(tower: Tower, side: [Flow]) -> Bool {
+  own = side.filter(row => row.serves(tower.name))
+  own.size > 0 and own.all(row => row.fault is none)
+}
+
 test "whatever the drains show, a discharge is held to its ceiling and no lower" (world: World) {
   water = bill.calculate(world.site(), city_tariff()).water_balance
   for at, tower in Tower.all {
     balance = water.towers[at]
-    own = water.drains.filter(row => row.serves(tower.name))
-    estimate = if own.size > 0 and own.all(row => row.fault is none) {
+    estimate = if is_sound(tower, water.drains) {
       balance.drainage.units
     } else {
       max(balance.drainage.units, balance.intake.units - balance.credit.units)
@@ -147,4 +155,47 @@ test "a tower isn't surcharged on more than really left through an outfall that'
       expect water.towers[at].discharge.units <= world.passed(0)
     }
   }
+}
+
+fn World.warnings(self, water: WaterBalance) -> List<Text> {
+  var due = List<Text>()
+  for tower in water.towers {
+    if tower.problems.is_empty() and tower.intake > 0 and tower.drainage == 0 {
+      due.push("tower {tower.tower} drained nothing, so check its drain meters")
+    }
+  }
+
+  for tower in Tower.all {
+    if is_sound(tower, water.supply) or is_sound(tower, water.drains) { continue }
+    due.push(
+      "tower {tower.name} is soundly metered on neither side, so its surcharges may be too low"
+    )
+  }
+
+  last_read = @positions().filter(at => @downstream(at).all(below => @shown(below) is none))
+  extra = last_read.filter_map(at => @shown(at)).sum() - (water.supplied - water.credited()).units
+  if extra > 0 {
+    due.push("the drains show {Quantity.units(extra)} m3 more than the supply less the credits")
+  }
+
+  unused = @samples.count(((_, day)) => day is 1 | 30 | 31)
+  if unused > 0 {
+    due.push("samples dated outside the period, and not used: {unused}")
+  }
+
+  due
+}
+
+fn is_warning(line: Str) -> Bool {
+  ["drained nothing", "neither side", "the drains show", "outside the period"].any(
+    words => line.contains(words)
+  )
+}
+
+test "a bill ends with each warning whose condition holds, and has no other" (world: World) {
+  itemized = bill.calculate(world.site(), city_tariff())
+  due = world.warnings(itemized.water_balance).map(warning => "Note: {warning}.")
+  lines = report.render(itemized).lines().map(line => Text(line))
+  expect lines.last_items(due.size) == due
+  expect lines.count(line => is_warning(line)) == due.size
 }
