@@ -39,6 +39,7 @@
 6. The bill adds up: each line is its quantity times its rate, and the total is the sum of the lines.
 7. No tower is surcharged on more water than its ceiling, or on less than its drainage.
 8. A ceiling changes no intake, drainage, credit or basis, and never raises a bill's total.
+9. Each warning that README.md lists appears just when its condition holds, and changes no figure.
 
 ## Other rules
 - If one of the utility's own meters is unread, there's no bill. If its submeters show more than it
@@ -47,7 +48,7 @@
   readings on one date, or runs backward within the period. Nothing is estimated. A register that
   rolled over or was replaced counts as running backward if it shows less, and otherwise isn't noticed.
 - Readings outside the period are ignored. So are samples before its first date, or on or after its
-  last, which belong to other bills. The bill doesn't mention them, but their ids have to be known.
+  last, which belong to other bills. The bill counts those samples, and all the ids have to be known.
 - Each of a tower's samples counts equally in the mean, even one that's repeated.
 - When submeters show more than their parent, each is in doubt and is reduced by the whole overrun.
   Meters further down are in doubt only if their water no longer fits.
@@ -73,6 +74,7 @@
   masses are rounded down.
 - Fixed charges and water blocks aren't prorated by the period's length.
 - A bill is refused as too large if a volume, a mass, a line or the running total doesn't fit in 64
-  bits, or if a fixed charge is above 9,223,372,036,854.77.
+  bits, or if a fixed charge is above 9,223,372,036,854.77. The volume in the warning about the
+  drains is one of those, but a ceiling isn't.
 - The JSON reader refuses meters that are nested more than a few hundred deep. A site that's built in
   code has no such limit, but its time grows with the square of its depth.

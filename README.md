@@ -45,6 +45,16 @@ to a *ceiling*: the water that its own drain meters, or those downstream, leave 
 can't say how two unread towers split an outfall. Each gets its own ceiling, so together they can be
 surcharged on more than the outfall shows.
 
+**Warnings** end the bill's notes, in this order, and change no figure. Each has a field in the `Bill`
+and in its JSON. A bill that was saved without these fields is read as having no warnings.
+
+| Field | The bill warns if |
+|-|-|
+| `water_balance.towers[].drained_nothing` | A measured tower has some intake and no drainage. |
+| `water_balance.towers[].metered_on_neither_side` | A tower's intake and drain both lack a meter or have one in doubt. |
+| `water_balance.unexplained_drainage` | The read drain meters with no read meter downstream total more than the supply less the credits, by this much. |
+| `samples_outside_period` | This many samples are dated before the period's first date, or on or after its last. |
+
 ## The library
 
 [waterbill.stet](waterbill.stet) is the library, which does no input or output. To use it in another
@@ -114,6 +124,10 @@ end at the `Bill`.
 - Each line is its quantity times its rate, and the total is the sum of the lines. The credits never
   exceed the sewer charge, and the total is never negative.
 
+**Warnings**
+
+- Each warning's field is set just if its condition holds, with the right volume or count.
+
 **Refusals**
 
 - A site is refused if it has no supply meter, repeats an id, names an unknown tower or meter, or has
@@ -121,8 +135,8 @@ end at the `Bill`.
 
 The proofs are about the readings, and not the real water. A wrong reading that fits with all the
 others can't be noticed, and is billed as it stands. Where meters contradict each other, a fallback
-can rest on the wrong one, and so exceed the real intake. The drains are only compared with the
-supply tower by tower, and not for the site as a whole.
+can rest on the wrong one, and so exceed the real intake. Drains that show too much for the site as a
+whole bring a warning, and cost no credit.
 
 ## What's only tested
 
@@ -134,6 +148,7 @@ supply tower by tower, and not for the site as a whole.
 - The factors that turn a volume and a concentration into a mass.
 - What only explains the bill: the reasons listed for a fallback, the mean that's displayed, and the
   substances that have no limit.
+- That the warnings' fields become the right notes, in the right order.
 - Reading the JSON, the text and the JSON that are printed, and a site with 2,000 towers.
 - That the time stays short when a list in the input has 100,000 items.
 - That another project can add the library and call it.

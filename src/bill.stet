@@ -21,11 +21,15 @@ pub type Bill {
   pub readonly strengths: List<Strength>,
   // Substances that were sampled in the period, and that the tariff has no limit for.
   pub readonly unlimited_substances: List<Text>,
+  // How many samples weren't used because of their dates.
+  pub readonly samples_outside_period: Size = 0,
 }
   // The bill adds up, and the utility never ends up paying the site.
   claim @total.units == cents_of(@lines)
   claim @total >= 0
 
+// The warnings, here and in the water balance, have defaults so that a bill which was saved without
+// them can still be read.
 pub Bill is Json
 
 // Fails with a SiteError if the site can't be billed, or with TooLarge.
@@ -67,6 +71,14 @@ pub fn calculate(site: Site, tariff: Tariff) -> Bill {
     quantity_of(result.lines, :surcharge) == result.strengths.sum(each => each.excess_mass.units)
   }
 
+  // Each warning is there just if its condition holds.
+  claim if succeeds { result.water_balance.has_due_warnings(site) }
+  claim if succeeds {
+    result.samples_outside_period == site.samples.count(
+      sample => sample.date < site.period.start or sample.date >= site.period.end
+    )
+  }
+
   water_balance = water.balance(site, tariff.fallback_credit_percent)
   samples = site.samples.filter(sample => site.period.has_sample_date(sample.date))
   strengths =
@@ -84,6 +96,7 @@ pub fn calculate(site: Site, tariff: Tariff) -> Bill {
     water_balance,
     strengths,
     unlimited_substances: strength.unlimited_substances(samples, tariff.strength_limits),
+    samples_outside_period: site.samples.size - samples.size,
   }
 }
 

@@ -31,6 +31,15 @@ pub spec fn implied(meter: Meter, evidence: Evidence) -> Int {
   if is_read(meter, evidence) { max(metered(meter, evidence), inside) } else { inside }
 }
 
+// The total of the read meters here that aren't inside another read one.
+pub spec fn outermost_read(meter: Meter, evidence: Evidence) -> Int {
+  if is_read(meter, evidence) {
+    metered(meter, evidence)
+  } else {
+    meter.submeters.sum(submeter => outermost_read(submeter, evidence))
+  }
+}
+
 pub spec fn is_contradictory(meter: Meter, evidence: Evidence) -> Bool {
   shown(meter, evidence) < submetered(meter, evidence)
 }

@@ -122,7 +122,37 @@ fn notes(itemized: Bill) -> List<Text> {
     found.push("tower {row.tower} has no {row.limit.substance} sample, so that wasn't assessed")
   }
 
-  found + itemized.unlimited_substances.map(name => "the tariff has no limit for {name}")
+  found
+    + itemized.unlimited_substances.map(name => "the tariff has no limit for {name}")
+    + warnings(itemized)
+}
+
+// The figures that follow the rules, but look wrong.
+fn warnings(itemized: Bill) -> List<Text> {
+  water = itemized.water_balance
+  var found = List<Text>()
+  for tower in water.towers {
+    if not tower.drained_nothing { continue }
+    found.push("tower {tower.tower} drained nothing, so check its drain meters")
+  }
+
+  for tower in water.towers {
+    if not tower.metered_on_neither_side { continue }
+    found.push(
+      "tower {tower.tower} is soundly metered on neither side, so its surcharges may be too low"
+    )
+  }
+
+  if water.unexplained_drainage > 0 {
+    extra = "{water.unexplained_drainage.text().with_commas()} {itemized.units.name}"
+    found.push("the drains show {extra} more than the supply less the credits")
+  }
+
+  if itemized.samples_outside_period > 0 {
+    found.push("samples dated outside the period, and not used: {itemized.samples_outside_period}")
+  }
+
+  found
 }
 
 fn describe_fault(fault: Fault) -> Text {

@@ -38,6 +38,7 @@ test "the notes explain every fault and every fallback" {
     "a fallback tower's intake and drainage leave out what's unread or doesn't fit",
     "tower C has no TDS sample, so that wasn't assessed",
     "the tariff has no limit for tds",
+    "tower C is soundly metered on neither side, so its surcharges may be too low",
   ]
 }
 

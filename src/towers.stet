@@ -26,6 +26,10 @@ pub type TowerBalance {
   pub readonly discharge: Volume,
   // If there are any, the credit is the tariff's fallback.
   pub readonly problems: List<Problem>,
+  // It's measured, with some intake and no drainage, so a drain meter may have stuck.
+  pub readonly drained_nothing: Bool = false,
+  // Its intake and its drain both lack a meter or have one in doubt, so its discharge is unknown.
+  pub readonly metered_on_neither_side: Bool = false,
 }
   // A tower is never credited with more water than entered it.
   claim @credit <= @intake
@@ -62,6 +66,7 @@ pub fn balance(
 ) -> TowerBalance {
   claim if succeeds { result.is_balance_of(tower, supply.flows, drains.flows) }
   claim if succeeds { result.follows_credit_rule(fallback) }
+  claim if succeeds { result.has_due_warnings(supply.flows, drains.flows) }
   claim if succeeds {
     result.discharge.units
       == if headroom is some(room) {
@@ -90,7 +95,16 @@ pub fn balance(
     discharge = drainage + Quantity.units(Int(room))
   }
 
-  TowerBalance { tower, intake, drainage, credit, discharge, problems }
+  TowerBalance {
+    tower,
+    intake,
+    drainage,
+    credit,
+    discharge,
+    problems,
+    drained_nothing: problems.is_empty() and intake > 0 and drainage == 0,
+    metered_on_neither_side: not intake_problems.is_empty() and not drain_problems.is_empty(),
+  }
 }
 
 fn problems_with(side: [Flow], take if_unmetered: Problem) -> List<Problem> {
@@ -132,6 +146,11 @@ pub spec fn TowerBalance.follows_credit_rule(self, fallback: Percent) -> Bool {
   } else {
     @credit.units == @intake.units * fallback.units / 10_000
   }
+}
+
+pub spec fn TowerBalance.has_due_warnings(self, supply: [Flow], drains: [Flow]) -> Bool {
+  @drained_nothing == (@problems.is_empty() and @intake > 0 and @drainage == 0)
+    and @metered_on_neither_side == not (is_metered(@tower, supply) or is_metered(@tower, drains))
 }
 
 // The discharge before it's held to a ceiling. Without sound drain readings, that's at least the

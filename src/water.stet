@@ -2,9 +2,9 @@
 import json { Json }
 import ./ceiling_rules { ceiling, has_ceiling }
 import ./ceilings { Headroom, headroom_by_tower }
-import ./meter_rules { Place, are_rows_of, is_read, metered, places, water_at }
+import ./meter_rules { Place, are_rows_of, is_read, metered, outermost_read, places, water_at }
 import ./meters { Flow, Meter, counted, trace }
-import ./quantities { Percent, TooLarge, Volume, total_volume }
+import ./quantities { Percent, Quantity, TooLarge, Volume, total_volume }
 import ./readings { Logbook }
 import ./site { Site, SiteError, are_distinct }
 import ./towers { Side, TowerBalance, water_of }
@@ -15,6 +15,8 @@ pub type WaterBalance {
   pub readonly supply: List<Flow>,
   pub readonly drains: List<Flow>,
   pub readonly towers: List<TowerBalance>,
+  // How much more the drains show than the supply less the credits, or 0 if they show no more.
+  pub readonly unexplained_drainage: Volume = 0,
 }
   // No water is counted twice, either by two meters or by two towers.
   claim counted(@supply) <= @supplied.units
@@ -36,6 +38,7 @@ pub fn balance(site: Site, fallback: Percent) -> WaterBalance {
   claim if succeeds { result.follows_credit_rules(site.towers, fallback) }
   claim if succeeds { result.follows_readings(site) }
   claim if succeeds { result.follows_discharge_rule(site) }
+  claim if succeeds { result.has_due_warnings(site) }
 
   site.check()
   logbook = Logbook(site.readings, site.period)
@@ -50,7 +53,10 @@ pub fn balance(site: Site, fallback: Percent) -> WaterBalance {
     rows_hold_the_water(each.tower, drains, places(site.drain_meters, site.evidence()))
   }
 
-  WaterBalance { supplied, supply, drains, towers: balances }
+  sewage = supplied - balances.sum(tower => tower.credit)
+  unexplained = max(total_drained(site.drain_meters, logbook) - sewage.units, 0)
+  unexplained_drainage = Quantity.units(Int.of(unexplained) else fail TooLarge {})
+  WaterBalance { supplied, supply, drains, towers: balances, unexplained_drainage }
 }
 
 // The supply is what the utility's meters read, and every meter has the row that its readings and
@@ -84,6 +90,13 @@ pub spec fn WaterBalance.follows_discharge_rule(self, site: Site) -> Bool {
         each.estimated_discharge(@drains)
       }
   }
+}
+
+pub spec fn WaterBalance.has_due_warnings(self, site: Site) -> Bool {
+  drained = site.drain_meters.sum(meter => outermost_read(meter, site.evidence()))
+  sewage = @supplied.units - @towers.sum(tower => tower.credit.units)
+  @unexplained_drainage.units == max(drained - sewage, 0)
+    and every tower in @towers { tower.has_due_warnings(@supply, @drains) }
 }
 
 fn balance_towers(
@@ -124,6 +137,21 @@ fn utility_volume(meter: Meter, logbook: Logbook) -> Volume {
     :measured(volume) => volume
     :unread(defect) => fail SiteError.utility_meter_unread(meter.id, defect)
   }
+}
+
+// What the drains show, in thousandths of a unit. Unlike the supply, it needn't fit in a Volume.
+fn total_drained(drain_meters: [Meter], logbook: Logbook) -> i128 {
+  claim result == drain_meters.sum(meter => outermost_read(meter, logbook.evidence))
+
+  var total: i128 = 0
+  for meter in drain_meters {
+    total += match logbook.usage_of(meter.id) {
+      :measured(volume) => volume.units
+      :unread(_) => total_drained(meter.submeters, logbook)
+    }
+  }
+
+  total
 }
 
 proof fn rows_hold_the_water(tower: Text, flows: [Flow], listed: [Place]) {

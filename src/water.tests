@@ -1,4 +1,4 @@
-import ./fixtures { day, meter, readings_of, tower_meter, two_towers, without_readings }
+import ./fixtures { day, meter, reading, readings_of, tower_meter, two_towers, without_readings }
 import ./readings { Defect }
 
 fn credits(site: Site) -> List<Volume> { balance(site, 20).towers.map(tower => tower.credit) }
@@ -83,4 +83,24 @@ test "nor is a drainage that's worked out from one" {
   expect (tower.drainage, tower.credit, tower.discharge) == (400, 600, 990)
   expect tower.problems
     == [:faulty_meter(towers.FaultyMeter { meter: "outer", fault: :contradictory_submeter })]
+}
+
+// A takes in 1,000, and has an unread drain meter inside each of two outfalls.
+fn with_outfalls(east: Volume, west: Volume) -> Site {
+  volumes: List<(Str, Volume)> = [("main", 1000), ("east", east), ("west", west)]
+  Site {
+    name: "Test site",
+    period: fixtures.july(),
+    towers: ["A"],
+    supply_meters: [tower_meter("main", "A")],
+    drain_meters: ["east", "west"].map(id => meter(id, [tower_meter("a-{id}", "A")])),
+    readings: volumes.flat_map(((id, volume)) => [reading(id, 2, 0), reading(id, 30, volume)]),
+  }
+}
+
+test "outfalls may total more than a volume holds, as long as what's unexplained fits" {
+  largest: Volume = 9_223_372_036_854_775.807
+  water = balance(with_outfalls(largest, 800), 20)
+  expect (water.towers[0].discharge, water.unexplained_drainage) == (800, largest)
+  expect balance(with_outfalls(largest, 800.001), 20) fails TooLarge {}
 }

@@ -1,4 +1,5 @@
 // A bill says so when its figures look wrong, and leaves them as they are.
+import json
 import waterbill { Bill, Meter }
 import ./outfall { bill_for, site_of, tds_sample }
 
@@ -67,4 +68,50 @@ test "a drain meter that's in doubt brings no warning by itself" {
   ]
 
   for site in sites { expect warnings(bill_for(site)) == [] }
+}
+
+// A's meters are both unread, B's drain meter stuck, and a sample has the wrong year.
+fn suspect_bill() -> Bill {
+  var site = site_of(["A", "B"], [("outfall", 1200), ("B-out", 0)])
+  site.readings.retain(reading => reading.meter != "A-in")
+  site.samples.push(tds_sample("A", "2062-07-15", 9000))
+  bill_for(site)
+}
+
+test "a caller gets each warning without the text" {
+  bill = suspect_bill()
+  water = bill.water_balance
+  expect water.towers.map(tower => tower.drained_nothing) == [false, true]
+  expect water.towers.map(tower => tower.metered_on_neither_side) == [true, false]
+  expect (water.unexplained_drainage, bill.samples_outside_period) == (200, 1)
+}
+
+test "so does a reader of the JSON" {
+  printed = json.parse(json.encode(suspect_bill()))
+  water = printed.at("water_balance")
+  for at in 0..2 {
+    expect water.at("towers").item(at).at("metered_on_neither_side").bool() == (at == 0)
+    expect water.at("towers").item(at).at("drained_nothing").bool() == (at == 1)
+  }
+
+  expect water.at("unexplained_drainage").json() == "200.000"
+  expect printed.at("samples_outside_period").json() == "1"
+}
+
+test "a bill that was saved without the warnings' fields can still be read" {
+  bill = bill_for(site_of(["A"], []))
+  var saved = json.encode(bill)
+  fields = [
+    `,"drained_nothing":false`,
+    `,"metered_on_neither_side":false`,
+    `,"unexplained_drainage":0.000`,
+    `,"samples_outside_period":0`,
+  ]
+
+  for field in fields {
+    expect saved.contains(field)
+    saved = saved.replace(field, "")
+  }
+
+  expect waterbill.render(json.decode_strict<Bill>(saved)) == waterbill.render(bill)
 }
