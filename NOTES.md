@@ -1,33 +1,7 @@
 # Notes
 
 ## Open questions about the spec
-- **What is the fallback credit?** Here it's a share of the tower's intake, set by the tariff. A
-  credit may never exceed what entered, so the share is only of the intake that was read and that
-  fits within the meters above it. A tower whose only intake meter is unread therefore gets nothing.
-- **May the fallback be more than the readings would have given?** Here it may. A tariff with a
-  generous share rewards an unread drain meter. At 25%, a tower that takes in 1,000 is credited with
-  nothing if it drains 1,000, and with 250 if it drains 1,000.001.
-- **How much intake may the fallback rest on when meters contradict each other?** Here, what's left
-  after the largest volume that any submeter's readings imply. If a tower's meter shows 1,000, its
-  submeter 10 and the meter inside that 600, it's 400. Nothing says which meter is wrong, so the real
-  intake could be as low as 0, and the fallback would then exceed what entered. Only counting nothing
-  rules that out, and then a disagreement of 0.001 would cost a tower its whole credit.
-- **Does a shared drain that shows too much contradict the towers?** Here it doesn't, since the rest
-  could be rain or other sewage. If the supply and a tower's intake are 1,000, its drain meter shows 0
-  and the drain below that shows 1,000, all 1,000 is credited, with no note. The alternative is the
-  fallback whenever the drains show more than the supply less the credits.
-- **What's surcharged if a tower's intake and drain are both unread?** Here nothing, however strong
-  its samples are, and the bill shows an excess of 0. So withholding both readings pays wherever the
-  surcharge is more than the credit. The alternatives are to refuse the bill, or to use the water
-  that the meter above the tower leaves unexplained.
-- **How far may meters disagree?** Here, not at all. Submeters that total 0.001 more than their
-  parent are contradictory, though real meters differ by a percent or two.
-- **Is a drain meter that didn't move contradictory?** Here it isn't, since some towers discharge
-  nothing. Such a tower is credited with its whole intake.
-- **Is a missing sample a missing reading?** Here it isn't. The tower keeps its credit, pays no
-  surcharge for that substance, and the bill says so.
-- **Is the excess taken sample by sample?** Here it's the excess of each tower's mean for the
-  period, so a weak sample offsets a strong one of the same tower and substance.
+None.
 
 ## Rules that must always hold
 1. A tower is never credited with more water than entered it, as far as its meters can tell.
@@ -50,6 +24,10 @@
 - Readings outside the period are ignored. So are samples before its first date, or on or after its
   last, which belong to other bills. The bill counts those samples, and all the ids have to be known.
 - Each of a tower's samples counts equally in the mean, even one that's repeated.
+- A missing sample is only noted. The tower keeps its credit, and pays no surcharge for that substance.
+- The excess is that of a tower's mean for the period, so a weak sample offsets a strong one.
+- Meters are allowed no disagreement, for now. Submeters that total 0.001 more than their parent are
+  contradictory.
 - When submeters show more than their parent, each is in doubt and is reduced by the whole overrun.
   Meters further down are in doubt only if their water no longer fits.
 - A meter that shows less than its submeters also puts its parent in doubt, since the parent's share
@@ -60,6 +38,13 @@
   serves the same tower as it does, or none of them serves a tower.
 - A submeter doesn't inherit its parent's tower.
 - A tower with no intake meter or no drain meter gets the fallback credit.
+- The fallback is the tariff's share of the intake that was read and fits within the meters above it,
+  so a tower whose only intake meter is unread gets nothing. It may exceed what the readings would
+  have given.
+- Where meters contradict, the fallback rests on what's left after the largest volume that a submeter
+  implies. If a tower's meter shows 1,000, its submeter 10 and the meter inside that 600, it's 400.
+- A shared drain that shows too much, or a drain meter that didn't move, costs no credit.
+- A tower that's unread on both sides pays no surcharge.
 - Surcharges are charged on a tower's metered drainage, even if that exceeds its intake. If its drain
   meters are missing or in doubt, they're charged on the intake that wasn't credited, or on what those
   meters do count if that's more. That discharge is then held to the tower's ceiling.

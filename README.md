@@ -38,7 +38,7 @@ the input, 2 for a wrong argument or an unreadable file, and 3 if the output was
 | `samples` | Each has a `tower`, a `date`, a `substance` and `mg_per_l`. |
 
 Numbers are exact, with up to 3 decimal places for volumes, 4 for concentrations, 6 for rates and 2
-for money and percentages. [NOTES.md](NOTES.md) has the finer rules and the open questions.
+for money and percentages. [NOTES.md](NOTES.md) has the finer rules.
 
 A tower whose drain meters are in doubt is surcharged on the intake that it isn't credited with, up
 to a *ceiling*: the water that its own drain meters, or those downstream, leave room for. The readings
