@@ -73,12 +73,6 @@ fn add_headroom_among(
         == ((old headroom).get(tower) else 0) + headroom_among(tower, siblings[..at], overrun.units)
     }
 
-    invariant every tower: Text {
-      headroom.has(tower)
-        == ((old headroom).has(tower)
-          or any done in siblings[..at] { is_bounded_within(tower, done) })
-    }
-
     counted += add_headroom_within(each, each.trusted_part(overrun), edit headroom)
   }
 

@@ -51,9 +51,9 @@ pub fn Flow.serves(self, tower: Str) -> Bool { @tower is some(name) and name == 
 // A meter with its volume. One that's unread is taken to pass just what its submeters do, so that
 // they're still checked against the meters above it.
 pub type Gauge {
-  pub readonly id: Text,
+  id: Text,
   pub readonly volume: Volume,
-  pub readonly defect: Defect?,
+  defect: Defect?,
   pub readonly tower: Text?,
   pub readonly submeters: List<Gauge>,
   pub readonly submetered: Volume,

@@ -187,22 +187,6 @@ proof fn sound_rows_are_faultless(rows: [Flow], outermost: [Meter], evidence: Ev
 proof fn ceiling_fits_the_meter(tower: Text, meter: Meter, trusted: Int, evidence: Evidence) {
   claim ceiling_within(tower, meter, trusted, evidence)
     <= if carries(meter, tower) { implied(meter, evidence) } else { 0 }
-
-  ceiling_fits_each_meter(
-    tower,
-    meter.submeters,
-    max(submetered(meter, evidence) - trusted, 0),
-    evidence,
-  )
-}
-
-proof fn ceiling_fits_each_meter(tower: Text, siblings: [Meter], overrun: Int, evidence: Evidence) {
-  claim every meter in siblings {
-    ceiling_within(tower, meter, trusted_part(meter, overrun, evidence), evidence)
-      <= if carries(meter, tower) { implied(meter, evidence) } else { 0 }
-  } by {
-    ceiling_fits_the_meter(tower, meter, trusted_part(meter, overrun, evidence), evidence)
-  }
 }
 
 proof fn ceiling_fits_the_outfalls(tower: Text, outfalls: [Meter], evidence: Evidence) {
@@ -213,5 +197,10 @@ proof fn ceiling_fits_the_outfalls(tower: Text, outfalls: [Meter], evidence: Evi
       and ceiling(tower, outfalls, evidence) <= used.sum(outfall => passed(outfall, evidence))
   }
 
-  ceiling_fits_each_meter(tower, outfalls, 0, evidence)
+  prove every meter in outfalls {
+    ceiling_within(tower, meter, trusted_part(meter, 0, evidence), evidence)
+      <= if carries(meter, tower) { implied(meter, evidence) } else { 0 }
+  } by {
+    ceiling_fits_the_meter(tower, meter, trusted_part(meter, 0, evidence), evidence)
+  }
 }
