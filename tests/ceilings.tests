@@ -52,3 +52,8 @@ test "a drain meter that shows more than the outfall is still its own ceiling" {
   expect (credits(bill), discharges(bill), bill.total) == ([250], [200], 9825.16)
   expect bill.lines.last_items(1).map(line => (line.quantity, line.amount)) == [(1668, 200.16)]
 }
+
+test "an outfall that didn't move leaves no room, unless a drain meter contradicts it" {
+  expect discharges(bill_for(site_of(["A"], [("outfall", 0)]))) == [0]
+  expect discharges(bill_for(site_of(["A"], [("outfall", 0), ("A-out", 0.001)]))) == [0.001]
+}
