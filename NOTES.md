@@ -14,20 +14,47 @@ None.
 7. No tower is surcharged on more water than its ceiling, or on less than its drainage.
 8. A ceiling changes no intake, drainage, credit or basis, and never raises a bill's total.
 9. Each warning that README.md lists appears just when its condition holds, and changes no figure.
+10. A tariff with no grace and no tolerance, on a site with no resets, gives a bill with no stand-in,
+    reset or trim.
+11. A trim never raises a volume, and the supply meters never count more than the utility supplied.
+12. Given the same readings and resets, a meter that's read in two adjoining periods has untrimmed
+    volumes that add up to its volume over both.
 
 ## Other rules
 - If one of the utility's own meters is unread, there's no bill. If its submeters show more than it
   does, it's still what the bill is based on.
-- A meter is unread if it lacks a reading on the period's first or last date, has two different
-  readings on one date, or runs backward within the period. Nothing is estimated. A register that
-  rolled over or was replaced counts as running backward if it shows less, and otherwise isn't noticed.
-- Readings outside the period are ignored. So are samples before its first date, or on or after its
-  last, which belong to other bills. The bill counts those samples, and all the ids have to be known.
+- If a meter has no reading on the period's first or last date, its nearest reading within the
+  tariff's days of grace stands in, the earlier on a tie. Nothing is prorated or estimated. The
+  utility's own meters get no grace, and neither do samples. The outermost drain meters do.
+- A meter is unread if it has no opening or no closing reading, or if one date would be both. Its note
+  names the end of the period that has nothing near enough, the first if both have nothing. Where one
+  date would be both, it names the period's first date, unless the meter was read on that.
+- A meter is also unread if it has two different readings on one date, or runs backward, from its
+  opening date through its closing date. Its other readings are ignored. The earliest defect is the
+  one that's reported.
+- A reading on a reset's date comes after it. So a reset applies if it's dated after the opening
+  reading and no later than the closing one, and others are ignored. It never stands in for a reading.
+- A meter's volume is its closing reading less its opening one, plus `from` less `to` for each reset
+  that applies. A register that rolled over or was replaced, and has no reset, counts as running
+  backward if it shows less, and otherwise isn't noticed.
+- A reading or a `from` that's below the previous reading or `to` has run backward, on its own date.
+- A repeated reset counts once. Two different ones on one date are reported as different readings,
+  even if one of them also runs backward.
+- Samples before the period's first date, or on or after its last, belong to other bills and are
+  ignored. The bill counts them. The ids in ignored samples, readings and resets still have to be known.
 - Each of a tower's samples counts equally in the mean, even one that's repeated.
 - A missing sample is only noted. The tower keeps its credit, and pays no surcharge for that substance.
 - The excess is that of a tower's mean for the period, so a weak sample offsets a strong one.
-- Meters are allowed no disagreement, for now. Submeters that total 0.001 more than their parent are
-  contradictory.
+- Trims work from the outermost meters in, for both supply and drains. For each read meter, total the
+  untrimmed volumes of the nearest read meters inside it, looking through unread ones. That total is
+  tolerated if it exceeds the meter's untrimmed volume by no more than the tariff's tolerance, exactly.
+- If the total is tolerated, and is above the meter's volume after any trim, each of those inner meters
+  is multiplied by that volume over the total, rounding down to 0.001. Otherwise they're left.
+- All the rules below use the trimmed volumes, and so do the warnings. Only "Metered" is untrimmed.
+  Submeters that then total 0.001 more than their parent are contradictory.
+- The notes on stand-ins, resets and trims come before all others, and are for read meters only, even
+  those in doubt. They go meter by meter, in the tables' order: the opening stand-in, the closing one,
+  each reset by date, and the trim, if it changed the volume.
 - When submeters show more than their parent, each is in doubt and is reduced by the whole overrun.
   Meters further down are in doubt only if their water no longer fits.
 - A meter that shows less than its submeters also puts its parent in doubt, since the parent's share
@@ -60,6 +87,6 @@ None.
 - Fixed charges and water blocks aren't prorated by the period's length.
 - A bill is refused as too large if a volume, a mass, a line or the running total doesn't fit in 64
   bits, or if a fixed charge is above 9,223,372,036,854.77. The volume in the warning about the
-  drains is one of those, but a ceiling isn't.
+  drains is one of those, and so is a meter's untrimmed volume, but a ceiling isn't.
 - The JSON reader refuses meters that are nested more than a few hundred deep. A site that's built in
   code has no such limit, but its time grows with the square of its depth.
