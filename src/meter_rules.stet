@@ -1,7 +1,8 @@
 // What each row of a water balance has to say, in terms of the site's own meters and readings. None
 // of this runs: it's what meters.stet is proved against. Volumes are in thousandths of a unit.
 import ./meters { Fault, Flow, Meter }
-import ./readings { Evidence, advance, are_sound }
+import ./reading_rules { advance, are_sound, is_in }
+import ./readings { Evidence }
 
 pub spec fn is_read(meter: Meter, evidence: Evidence) -> Bool {
   opaque
@@ -132,7 +133,7 @@ spec fn is_fault_of(fault: Fault?, place: Place) -> Bool {
       or is_above_parent
       or has_hidden_branch(meter, evidence)
       or has_contradictory_submeter)
-    some(:unread(defect)) => is_unread and defect.is_in(evidence.about(meter.id), evidence.period)
+    some(:unread(defect)) => is_unread and is_in(defect, evidence.about(meter.id), evidence.period)
     some(:below_submeters) => is_contradictory(meter, evidence)
     some(:above_parent) => is_above_parent
     some(:hidden_branch) => has_hidden_branch(meter, evidence)

@@ -5,6 +5,7 @@ part proofs/meters
 import json { Json }
 import ./meter_rules { are_rows_of, places_within, trusted_part, Place }
 import ./quantities { Volume, remainder, total_volume }
+import ./reading_rules { is_in }
 import ./readings { Defect, Evidence, Logbook }
 
 // All the water that passes through a submeter also passes through its parent.
@@ -68,7 +69,7 @@ pub type Gauge {
   claim @volume.units == meter_rules.shown(@meter, @evidence)
   claim @submetered.units == meter_rules.submetered(@meter, @evidence)
   claim (@defect is none) == meter_rules.is_read(@meter, @evidence)
-  claim if @defect is some(defect) { defect.is_in(@evidence.about(@meter.id), @evidence.period) }
+  claim if @defect is some(defect) { is_in(defect, @evidence.about(@meter.id), @evidence.period) }
 
 // If a meter shows less than its submeters, either could be right. So the meters around it have to
 // leave room for the larger volume.

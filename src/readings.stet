@@ -2,6 +2,7 @@
 import json { Json }
 import time { Date }
 import ./quantities { Volume }
+import ./reading_rules { agree, follows_from, is_between }
 
 // Meters are read on both of these dates, so one period's end is the next one's start.
 pub data Period { start: Date, end: Date } where start < end, "must end after it starts"
@@ -57,14 +58,14 @@ pub fn Logbook.new(readings: [Reading], period: Period) -> Logbook {
 }
 
 pub fn Logbook.usage_of(self, meter: Str) -> Usage {
-  claim result.follows_from(@evidence.about(meter), @evidence.period)
+  claim follows_from(result, @evidence.about(meter), @evidence.period)
 
   usage(@by_meter.get(meter) else [], @period)
 }
 
 // Takes the readings of one meter, in any order. Those outside the period are ignored.
 pub fn usage(readings: [Reading], period: Period) -> Usage {
-  claim result.follows_from(readings, period)
+  claim follows_from(result, readings, period)
 
   log = readings.filter(reading => period.has_reading(reading)).sorted_by(reading => reading.date)
   opening = log.first_where(reading => reading.date == period.start)
@@ -90,7 +91,7 @@ fn first_contradiction(log: [Reading]) -> Defect? {
 
   claim if result is some(defect) {
     any a in log {
-      any b in log { defect.is_between(a, b) }
+      any b in log { is_between(defect, a, b) }
     }
   }
 
@@ -109,69 +110,4 @@ fn first_contradiction(log: [Reading]) -> Defect? {
   }
 
   none
-}
-
-// There's a volume just if the readings are sound, and it's the closing one less the opening one.
-// Otherwise the defect that's reported is really there.
-pub spec fn Usage.follows_from(self, readings: [Reading], period: Period) -> Bool {
-  match self {
-    :measured(volume) => are_sound(readings, period) and volume.units == advance(readings, period)
-    :unread(defect) => not are_sound(readings, period) and defect.is_in(readings, period)
-  }
-}
-
-// The meter was read on the period's first and last dates, and all its readings in the period
-// agree.
-pub spec fn are_sound(readings: [Reading], period: Period) -> Bool {
-  is_read_on(readings, period.start) and is_read_on(readings, period.end) and every a in readings {
-    every b in readings {
-      if is_within(a, period) and is_within(b, period) { agree(a, b) }
-    }
-  }
-}
-
-// How far the register moved in the period, if the readings are sound.
-pub spec fn advance(readings: [Reading], period: Period) -> Int {
-  register_on(readings, period.end) - register_on(readings, period.start)
-}
-
-spec fn register_on(readings: [Reading], date: Date) -> Int {
-  if readings.find_where(reading => reading.date == date) is some(at) {
-    readings[at].register.units
-  } else {
-    0
-  }
-}
-
-spec fn is_read_on(readings: [Reading], date: Date) -> Bool {
-  any reading in readings { reading.date == date }
-}
-
-spec fn is_within(reading: Reading, period: Period) -> Bool {
-  period.start <= reading.date <= period.end
-}
-
-// Taken both ways round, this also makes two readings on one date equal.
-spec fn agree(a: Reading, b: Reading) -> Bool {
-  if a.date <= b.date { a.register <= b.register }
-}
-
-pub spec fn Defect.is_in(self, readings: [Reading], period: Period) -> Bool {
-  if @kind == :missing {
-    (@date == period.start or @date == period.end) and not is_read_on(readings, @date)
-  } else {
-    any a in readings {
-      any b in readings {
-        is_within(a, period) and is_within(b, period) and @is_between(a, b)
-      }
-    }
-  }
-}
-
-spec fn Defect.is_between(self, earlier: Reading, later: Reading) -> Bool {
-  later.date == @date and match @kind {
-    :missing => false
-    :conflicting => earlier.date == later.date and earlier.register != later.register
-    :backward => earlier.date < later.date and earlier.register > later.register
-  }
 }
