@@ -38,6 +38,7 @@ pub type Block = tariff.Block
 pub type Blocks = tariff.Blocks
 pub type Limit = tariff.Limit
 pub type Limits = tariff.Limits
+pub type GraceDays = tariff.GraceDays
 
 // The bill, and the water balance behind it.
 pub type Bill = bill.Bill

@@ -34,8 +34,8 @@ pub Bill is Json
 
 // Fails with a SiteError if the site can't be billed, or with TooLarge.
 pub fn calculate(site: Site, tariff: Tariff) -> Bill {
-  claim if succeeds { site.is_billable() }
-  claim if site.is_billable() { succeeds or fails TooLarge }
+  claim if succeeds { site.is_billable(tariff) }
+  claim if site.is_billable(tariff) { succeeds or fails TooLarge }
 
   // The bill names its own site, tariff and period, and the unit that its figures are in.
   claim if succeeds {
@@ -45,12 +45,12 @@ pub fn calculate(site: Site, tariff: Tariff) -> Bill {
       and result.units == tariff.units
   }
 
-  claim if succeeds { result.water_balance.follows_readings(site) }
+  claim if succeeds { result.water_balance.follows_readings(site, tariff) }
   claim if succeeds {
     result.water_balance.follows_credit_rules(site.towers, tariff.fallback_credit_percent)
   }
 
-  claim if succeeds { result.water_balance.follows_discharge_rule(site) }
+  claim if succeeds { result.water_balance.follows_discharge_rule(site, tariff) }
   claim if succeeds { result.assesses_every_discharge(site, tariff) }
 
   claim if succeeds {
@@ -72,14 +72,14 @@ pub fn calculate(site: Site, tariff: Tariff) -> Bill {
   }
 
   // Each warning is there just if its condition holds.
-  claim if succeeds { result.water_balance.has_due_warnings(site) }
+  claim if succeeds { result.water_balance.has_due_warnings(site, tariff) }
   claim if succeeds {
     result.samples_outside_period == site.samples.count(
       sample => sample.date < site.period.start or sample.date >= site.period.end
     )
   }
 
-  water_balance = water.balance(site, tariff.fallback_credit_percent)
+  water_balance = water.balance(site, tariff)
   samples = site.samples.filter(sample => site.period.has_sample_date(sample.date))
   strengths =
     strength.assess_all(water_balance.towers, samples, tariff.strength_limits, tariff.units)

@@ -18,7 +18,7 @@ test "each block's rate applies only to the water in that block" {
 }
 
 test "sewage is the whole supply less each tower's credit" {
-  charged = sewer_lines(water.balance(without_readings(two_towers(), "b-out"), 20), 2)
+  charged = sewer_lines(water.balance(without_readings(two_towers(), "b-out"), city_tariff()), 2)
   expect charged.map(line => line.kind) == [:sewer, :evaporation_credit, :fallback_credit]
   expect priced(charged) == [(1000, 2000), (450, -900), (60, -120)]
 }

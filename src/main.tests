@@ -60,6 +60,11 @@ test "a tariff that makes no sense is refused" with scenarios {
       == refused(`in the tariff: "water_blocks": must start above 0 and go up`)
     expect run_with_tariff("chloride", "TDS")
       == refused(`in the tariff: "strength_limits": can't list a substance twice`)
+    for days in ["-1", "11"] {
+      expect run_with_tariff(`"units"`, `"reading_grace_days": ` + days + `, "units"`)
+        == refused(`in the tariff: "reading_grace_days": must be 0 to 10`)
+    }
+
     expect run_with_tariff("strength_limits", "limits") == refused(
       "in the tariff: line 11: the name at column 3 isn't allowed here. Did you mean strength_limits?"
     )

@@ -1,18 +1,18 @@
 // What each row of a water balance has to say, in terms of the site's own meters and readings. None
 // of this runs: it's what meters.stet is proved against. Volumes are in thousandths of a unit.
 import ./meters { Fault, Flow, Meter }
-import ./reading_rules { advance, are_sound, is_in }
+import ./reading_rules { advance, is_in, is_sound, stand_in }
 import ./readings { Evidence }
 
 pub spec fn is_read(meter: Meter, evidence: Evidence) -> Bool {
   opaque
-  are_sound(evidence.about(meter.id), evidence.period)
+  is_sound(evidence.about(meter.id))
 }
 
 // The volume of a meter that's read.
 pub spec fn metered(meter: Meter, evidence: Evidence) -> Int {
   opaque
-  advance(evidence.about(meter.id), evidence.period)
+  advance(evidence.about(meter.id))
 }
 
 // An unread meter stands for its submeters.
@@ -114,8 +114,20 @@ pub spec fn is_row_of(flow: Flow, place: Place) -> Bool {
     and flow.depth == place.depth
     and (flow.metered is not none) == is_read(meter, evidence)
     and (if flow.metered is some(volume) { volume.units == metered(meter, evidence) })
+    and has_due_adjustments(flow, meter, evidence)
     and flow.counted.units == share_at(meter, place.trusted, evidence)
     and is_fault_of(flow.fault, place)
+}
+
+// A row says how its meter was read, and says nothing of the kind if it wasn't.
+pub spec fn has_due_adjustments(flow: Flow, meter: Meter, evidence: Evidence) -> Bool {
+  history = evidence.about(meter.id)
+  if is_read(meter, evidence) {
+    flow.opening_stand_in == stand_in(history, evidence.period.start)
+      and flow.closing_stand_in == stand_in(history, evidence.period.end)
+  } else {
+    flow.opening_stand_in is none and flow.closing_stand_in is none
+  }
 }
 
 // A meter has no fault just if none of them applies, and otherwise it has one that does.
@@ -133,7 +145,7 @@ spec fn is_fault_of(fault: Fault?, place: Place) -> Bool {
       or is_above_parent
       or has_hidden_branch(meter, evidence)
       or has_contradictory_submeter)
-    some(:unread(defect)) => is_unread and is_in(defect, evidence.about(meter.id), evidence.period)
+    some(:unread(defect)) => is_unread and is_in(defect, evidence.about(meter.id))
     some(:below_submeters) => is_contradictory(meter, evidence)
     some(:above_parent) => is_above_parent
     some(:hidden_branch) => has_hidden_branch(meter, evidence)

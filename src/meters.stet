@@ -3,10 +3,11 @@
 part proofs/meters
 
 import json { Json }
+import time { Date }
 import ./meter_rules { are_rows_of, places_within, trusted_part, Place }
 import ./quantities { Volume, remainder, total_volume }
-import ./reading_rules { is_in }
-import ./readings { Defect, Evidence, Logbook }
+import ./reading_rules { follows_from }
+import ./readings { Defect, Evidence, Logbook, Usage }
 
 // All the water that passes through a submeter also passes through its parent.
 pub data Meter {
@@ -45,6 +46,9 @@ pub data Flow {
   // it's only as much as the meters around this one leave room for.
   counted: Volume,
   fault: Fault?,
+  // The dates on which it was read in place of the period's first and last.
+  opening_stand_in: Date? = none,
+  closing_stand_in: Date? = none,
 }
 
 pub fn Flow.serves(self, tower: Str) -> Bool { @tower is some(name) and name == tower }
@@ -54,7 +58,7 @@ pub fn Flow.serves(self, tower: Str) -> Bool { @tower is some(name) and name == 
 pub type Gauge {
   id: Text,
   pub readonly volume: Volume,
-  defect: Defect?,
+  usage: Usage,
   pub readonly tower: Text?,
   pub readonly submeters: List<Gauge>,
   pub readonly submetered: Volume,
@@ -68,15 +72,15 @@ pub type Gauge {
   claim are_gauges_of(@submeters, @meter.submeters, @evidence)
   claim @volume.units == meter_rules.shown(@meter, @evidence)
   claim @submetered.units == meter_rules.submetered(@meter, @evidence)
-  claim (@defect is none) == meter_rules.is_read(@meter, @evidence)
-  claim if @defect is some(defect) { is_in(defect, @evidence.about(@meter.id), @evidence.period) }
+  claim (@usage is :measured(_)) == meter_rules.is_read(@meter, @evidence)
+  claim follows_from(@usage, @evidence.about(@meter.id))
 
 // If a meter shows less than its submeters, either could be right. So the meters around it have to
 // leave room for the larger volume.
 fn Gauge.implied(self) -> Volume { max(@volume, @submetered) }
 
 // It's read, and doesn't show less than its submeters.
-pub fn Gauge.is_reliable(self) -> Bool { @defect is none and @volume >= @submetered }
+pub fn Gauge.is_reliable(self) -> Bool { @usage is :measured(_) and @volume >= @submetered }
 
 // What's left of its volume when it and its siblings imply `overrun` more than reached them.
 pub fn Gauge.trusted_part(self, overrun: Volume) -> Volume {
@@ -99,15 +103,16 @@ pub fn gauge(meter: Meter, logbook: Logbook) -> Gauge {
 
   submeters = meter.submeters.map(submeter => gauge(submeter, logbook))
   submetered = total_volume(submeters.map(submeter => submeter.implied()))
-  (volume, defect): (Volume, Defect?) = match logbook.usage_of(meter.id) {
-    :measured(measured) => (measured, none)
-    :unread(why) => (submetered, why)
+  usage = logbook.usage_of(meter.id)
+  volume = match usage {
+    :measured(measurement) => measurement.volume
+    :unread(_) => submetered
   }
 
   Gauge {
     id: meter.id,
     volume,
-    defect,
+    usage,
     tower: meter.tower,
     submeters,
     submetered,
@@ -175,7 +180,7 @@ fn Gauge.trace(self, trusted: Volume, depth: Size) -> List<Flow> {
     are_rows_of(result, places_within(@meter, trusted.units, depth, @evidence))
   }
 
-  fault: Fault? = if @defect is some(defect) {
+  fault: Fault? = if @usage is :unread(defect) {
     :unread(defect)
   } else if @submetered > @volume {
     :below_submeters
@@ -189,13 +194,19 @@ fn Gauge.trace(self, trusted: Volume, depth: Size) -> List<Flow> {
     none
   }
 
-  flow = Flow {
+  var flow = Flow {
     meter: @id,
     depth,
     tower: @tower,
-    metered: if @defect is none { @volume } else { none },
+    metered: none,
     counted: @share(trusted),
     fault,
+  }
+
+  if @usage is :measured(measurement) {
+    flow.metered = measurement.volume
+    flow.opening_stand_in = measurement.opening_stand_in
+    flow.closing_stand_in = measurement.closing_stand_in
   }
 
   prove meter_rules.is_row_of(flow, Place {
@@ -219,6 +230,6 @@ fn Gauge.trace(self, trusted: Volume, depth: Size) -> List<Flow> {
 fn Gauge.may_divert_from(self, tower: Text?) -> Bool {
   claim result == meter_rules.may_divert(@meter, tower, @evidence)
 
-  @defect is not none
+  @usage is :unread(_)
     and (@tower != tower or @submeters.any(submeter => submeter.may_divert_from(tower)))
 }

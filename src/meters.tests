@@ -1,8 +1,10 @@
-import ./fixtures { day, july, meter, readings_of, tower_meter }
+import ./fixtures { city_tariff, day, july, meter, readings_of, tower_meter }
 import ./quantities { TooLarge }
+import ./site { Site }
 
 fn flows_of(root: Meter, volumes: [(Str, Volume)]) -> List<Flow> {
-  trace([root], Logbook(readings_of(volumes), july()))
+  site = Site { name: "", period: july(), supply_meters: [root], readings: readings_of(volumes) }
+  trace([root], Logbook(site, city_tariff()))
 }
 
 fn shares(root: Meter, volumes: [(Str, Volume)]) -> List<(Volume, Fault?)> {

@@ -1,23 +1,31 @@
 import ./fixtures { day, july, reading }
 
-fn usage_of(log: [(Int, Volume)]) -> Usage {
-  usage(log.map(((number, register)) => reading("m", number, register)), july())
+fn usage_of(log: [(Int, Volume)], grace_days: GraceDays = 0, period: Period = july()) -> Usage {
+  usage(log.map(((number, register)) => reading("m", number, register)), period, grace_days)
+}
+
+fn measured(volume: Volume, opened: Int? = none, closed: Int? = none) -> Usage {
+  :measured(Measurement {
+    volume,
+    opening_stand_in: opened.map(number => day(number)),
+    closing_stand_in: closed.map(number => day(number)),
+  })
 }
 
 fn unread(kind: DefectKind, number: Int) -> Usage { :unread(Defect { kind, date: day(number) }) }
 
 test "the volume is the closing reading less the opening one, in any order" {
-  expect usage_of([(2, 100), (30, 350.5)]) == :measured(250.5)
-  expect usage_of([(30, 350.5), (15, 200), (2, 100)]) == :measured(250.5)
-  expect usage_of([(2, 100), (30, 100)]) == :measured(0)
+  expect usage_of([(2, 100), (30, 350.5)]) == measured(250.5)
+  expect usage_of([(30, 350.5), (15, 200), (2, 100)]) == measured(250.5)
+  expect usage_of([(2, 100), (30, 100)]) == measured(0)
 }
 
 test "a repeated reading is harmless, and those outside the period are ignored" {
-  expect usage_of([(2, 100), (2, 100), (30, 150)]) == :measured(50)
-  expect usage_of([(1, 999), (2, 100), (30, 150), (31, 0)]) == :measured(50)
+  expect usage_of([(2, 100), (2, 100), (30, 150)]) == measured(50)
+  expect usage_of([(1, 999), (2, 100), (30, 150), (31, 0)]) == measured(50)
 }
 
-test "a nearby reading doesn't stand in for a missing one" {
+test "without grace, a nearby reading doesn't stand in for a missing one" {
   expect usage_of([]) == unread(:missing, 2)
   expect usage_of([(1, 90), (3, 110), (30, 150)]) == unread(:missing, 2)
   expect usage_of([(2, 100), (29, 140), (31, 160)]) == unread(:missing, 30)
@@ -28,6 +36,32 @@ test "readings that contradict each other give no volume" {
   expect usage_of([(2, 100), (10, 500), (20, 120), (30, 600)]) == unread(:backward, 20)
   expect usage_of([(2, 100), (30, 150), (30, 151)]) == unread(:conflicting, 30)
   expect usage_of([(2, 101), (2, 100), (30, 150)]) == unread(:conflicting, 2)
+}
+
+fn days(start: Int, end: Int) -> Period { Period { start: day(start), end: day(end) } }
+
+test "the nearest reading within the grace stands in, and the earlier on a tie" {
+  expect usage_of([(7, 1), (12, 4), (19, 20), (21, 50)], 3, days(10, 20)) == measured(16, 12, 19)
+  expect usage_of([(23, 50), (13, 4), (7, 1)], 3, days(10, 20)) == measured(49, 7, 23)
+  expect usage_of([(9, 1), (10, 4), (20, 20), (21, 50)], 3, days(10, 20)) == measured(16)
+}
+
+test "a meter is unread at the end that has nothing near enough" {
+  expect usage_of([(6, 1), (14, 2), (20, 50)], 3, days(10, 20)) == unread(:missing, 10)
+  expect usage_of([(9, 1), (16, 2), (24, 50)], 3, days(10, 20)) == unread(:missing, 20)
+  expect usage_of([(15, 1)], 3, days(10, 20)) == unread(:missing, 10)
+}
+
+test "one date can't both open and close, even if another is near enough" {
+  expect usage_of([(8, 0), (11, 1), (15, 2)], 3, days(10, 12)) == unread(:missing, 10)
+  expect usage_of([(10, 1), (14, 2)], 3, days(10, 12)) == unread(:missing, 12)
+  expect usage_of([(7, 1), (12, 2)], 3, days(10, 12)) == unread(:missing, 10)
+}
+
+test "readings are checked from the opening date through the closing one" {
+  expect usage_of([(8, 5), (8, 6), (20, 50)], 3, days(10, 20)) == unread(:conflicting, 8)
+  expect usage_of([(10, 5), (15, 60), (22, 50)], 3, days(10, 20)) == unread(:backward, 22)
+  expect usage_of([(8, 99), (11, 5), (19, 50), (22, 0)], 3, days(10, 20)) == measured(45, 11, 19)
 }
 
 table Day | number: Int {

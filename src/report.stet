@@ -103,9 +103,9 @@ fn strength_row(row: Strength) -> List<Text> {
 // Everything that someone should look into before the bill is paid.
 fn notes(itemized: Bill) -> List<Text> {
   water = itemized.water_balance
-  var found = (water.supply + water.drains).filter_map(flow => {
-    "meter {flow.meter} {describe_fault(try flow.fault)}"
-  })
+  flows = water.supply + water.drains
+  var found = flows.flat_map(flow => adjustments(flow, itemized))
+    + flows.filter_map(flow => "meter {flow.meter} {describe_fault(try flow.fault)}")
 
   for tower in water.towers {
     if tower.problems.is_empty() { continue }
@@ -125,6 +125,20 @@ fn notes(itemized: Bill) -> List<Text> {
   found
     + itemized.unlimited_substances.map(name => "the tariff has no limit for {name}")
     + warnings(itemized)
+}
+
+// How a meter's volume differs from that between two readings on the period's dates.
+fn adjustments(flow: Flow, itemized: Bill) -> List<Text> {
+  var found = List<Text>()
+  if flow.opening_stand_in is some(date) {
+    found.push("meter {flow.meter} was read on {date} in place of {itemized.period.start}")
+  }
+
+  if flow.closing_stand_in is some(date) {
+    found.push("meter {flow.meter} was read on {date} in place of {itemized.period.end}")
+  }
+
+  found
 }
 
 // The figures that follow the rules, but look wrong.

@@ -20,20 +20,28 @@ pub proof fn no_meter_counts_water_that_went_elsewhere(site: Site, tariff: Tarif
     are_within_readings(
       itemized.water_balance.supply,
       all_meters(site.supply_meters),
-      site.evidence(),
+      site.evidence(tariff),
     )
       and are_within_readings(
         itemized.water_balance.drains,
         all_meters(site.drain_meters),
-        site.evidence(),
+        site.evidence(tariff),
       )
   }
 
   if bill.calculate(site, tariff) returns itemized {
-    rows_are_within_readings(itemized.water_balance.supply, site.supply_meters, site.evidence())
+    rows_are_within_readings(
+      itemized.water_balance.supply,
+      site.supply_meters,
+      site.evidence(tariff),
+    )
 
     // The drains are traced in the same way.
-    rows_are_within_readings(itemized.water_balance.drains, site.drain_meters, site.evidence())
+    rows_are_within_readings(
+      itemized.water_balance.drains,
+      site.drain_meters,
+      site.evidence(tariff),
+    )
   }
 }
 
@@ -57,23 +65,23 @@ spec fn is_within_readings(row: Flow, meter: Meter, evidence: Evidence) -> Bool 
 pub proof fn no_measured_credit_rests_on_a_bad_reading(site: Site, tariff: Tariff) {
   claim if bill.calculate(site, tariff) returns itemized {
     every tower in itemized.water_balance.towers {
-      if tower.problems.is_empty() { has_earned_its_credit(tower, site) }
+      if tower.problems.is_empty() { has_earned_its_credit(tower, site, tariff) }
     }
   }
 
   if bill.calculate(site, tariff) returns itemized {
     water = itemized.water_balance
     prove every tower in water.towers {
-      if tower.problems.is_empty() { has_earned_its_credit(tower, site) }
+      if tower.problems.is_empty() { has_earned_its_credit(tower, site, tariff) }
     } by {
-      trusted_rows_are_sound(tower.tower, water.supply, site.supply_meters, site.evidence())
-      trusted_rows_are_sound(tower.tower, water.drains, site.drain_meters, site.evidence())
+      trusted_rows_are_sound(tower.tower, water.supply, site.supply_meters, site.evidence(tariff))
+      trusted_rows_are_sound(tower.tower, water.drains, site.drain_meters, site.evidence(tariff))
     }
   }
 }
 
-spec fn has_earned_its_credit(balance: TowerBalance, site: Site) -> Bool {
-  (tower, evidence) = (balance.tower, site.evidence())
+spec fn has_earned_its_credit(balance: TowerBalance, site: Site, tariff: Tariff) -> Bool {
+  (tower, evidence) = (balance.tower, site.evidence(tariff))
   (supply, drains) = (all_meters(site.supply_meters), all_meters(site.drain_meters))
   is_soundly_metered(tower, supply, evidence)
     and is_soundly_metered(tower, drains, evidence)
@@ -125,19 +133,27 @@ spec fn passed(meter: Meter, evidence: Evidence) -> Int {
 // meters.
 pub proof fn sound_readings_are_never_doubted(site: Site, tariff: Tariff) {
   claim if bill.calculate(site, tariff) returns itemized {
-    (if all_add_up(site.supply_meters, site.evidence()) {
+    (if all_add_up(site.supply_meters, site.evidence(tariff)) {
       is_faultless(itemized.water_balance.supply)
     })
-      and (if all_add_up(site.drain_meters, site.evidence()) {
+      and (if all_add_up(site.drain_meters, site.evidence(tariff)) {
         is_faultless(itemized.water_balance.drains)
       })
   }
 
   if bill.calculate(site, tariff) returns itemized {
-    sound_rows_are_faultless(itemized.water_balance.supply, site.supply_meters, site.evidence())
+    sound_rows_are_faultless(
+      itemized.water_balance.supply,
+      site.supply_meters,
+      site.evidence(tariff),
+    )
 
     // The drains are traced in the same way.
-    sound_rows_are_faultless(itemized.water_balance.drains, site.drain_meters, site.evidence())
+    sound_rows_are_faultless(
+      itemized.water_balance.drains,
+      site.drain_meters,
+      site.evidence(tariff),
+    )
   }
 }
 
@@ -149,20 +165,22 @@ spec fn all_add_up(outermost: [Meter], evidence: Evidence) -> Bool {
 // they show, whatever is wrong with the meters inside them.
 pub proof fn no_tower_is_surcharged_on_water_that_never_left(site: Site, tariff: Tariff) {
   claim if bill.calculate(site, tariff) returns itemized {
-    every tower in itemized.water_balance.towers { fits_its_outfalls(tower, site) }
+    every tower in itemized.water_balance.towers { fits_its_outfalls(tower, site, tariff) }
   }
 
   if bill.calculate(site, tariff) returns itemized {
-    prove every tower in itemized.water_balance.towers { fits_its_outfalls(tower, site) } by {
-      ceiling_fits_the_outfalls(tower.tower, site.drain_meters, site.evidence())
+    prove every tower in itemized.water_balance.towers {
+      fits_its_outfalls(tower, site, tariff)
+    } by {
+      ceiling_fits_the_outfalls(tower.tower, site.drain_meters, site.evidence(tariff))
     }
   }
 }
 
-spec fn fits_its_outfalls(balance: TowerBalance, site: Site) -> Bool {
+spec fn fits_its_outfalls(balance: TowerBalance, site: Site, tariff: Tariff) -> Bool {
   used = outfalls_of(balance.tower, site.drain_meters)
-  if are_believable(used, site.evidence()) {
-    balance.discharge.units <= used.sum(outfall => passed(outfall, site.evidence()))
+  if are_believable(used, site.evidence(tariff)) {
+    balance.discharge.units <= used.sum(outfall => passed(outfall, site.evidence(tariff)))
   }
 }
 

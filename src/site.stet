@@ -6,6 +6,7 @@ import ./meter_rules
 import ./meters { Meter, all_meters }
 import ./readings { Defect, Evidence, Period, Reading }
 import ./strength { Sample }
+import ./tariff { Tariff }
 
 pub data Site is Json {
   name: Text,
@@ -19,8 +20,13 @@ pub data Site is Json {
   samples: List<Sample> = [],
 }
 
-internal spec fn Site.evidence(self) -> Evidence {
-  Evidence { readings: @readings, period: @period }
+internal spec fn Site.evidence(self, tariff: Tariff) -> Evidence {
+  Evidence {
+    supply_meters: @supply_meters,
+    readings: @readings,
+    period: @period,
+    grace_days: tariff.reading_grace_days,
+  }
 }
 
 pub type SiteError =
@@ -106,8 +112,8 @@ fn check_meters(meters: [Meter], tower_ids: Set<Text>, edit meter_ids: Set<Text>
 }
 
 // Its ids are in order, and the utility's own meters are read.
-pub spec fn Site.is_billable(self) -> Bool {
-  @is_valid() and every meter in @supply_meters { meter_rules.is_read(meter, @evidence()) }
+pub spec fn Site.is_billable(self, tariff: Tariff) -> Bool {
+  @is_valid() and every meter in @supply_meters { meter_rules.is_read(meter, @evidence(tariff)) }
 }
 
 pub spec fn Site.is_valid(self) -> Bool {

@@ -11,7 +11,11 @@ pub data Tariff is Json {
   // The share of its intake that a tower with missing or contradictory readings is credited with.
   fallback_credit_percent: Percent,
   strength_limits: Limits = [],
+  // How far from the period's first or last date a submeter or a drain meter may be read.
+  reading_grace_days: GraceDays = 0,
 }
+
+pub type GraceDays = Int where 0 <= it <= 10
 
 // The unit of every reading and every rate: cubic meters, thousands of US gallons, or hundreds of
 // cubic feet. `mass_factor` is the mass in one unit of water at 1 mg/L, in hundred-thousandths. The

@@ -7,6 +7,7 @@ import ./meters { Flow, Meter, counted, trace }
 import ./quantities { Percent, Quantity, TooLarge, Volume, total_volume }
 import ./readings { Logbook }
 import ./site { Site, SiteError, are_distinct }
+import ./tariff { Tariff }
 import ./towers { Side, TowerBalance, water_of }
 
 pub type WaterBalance {
@@ -32,25 +33,28 @@ pub fn WaterBalance.credited(self) -> Volume {
   @towers.sum(tower => tower.credit)
 }
 
-pub fn balance(site: Site, fallback: Percent) -> WaterBalance {
-  claim if succeeds { site.is_billable() }
-  claim if site.is_billable() { succeeds or fails TooLarge }
-  claim if succeeds { result.follows_credit_rules(site.towers, fallback) }
-  claim if succeeds { result.follows_readings(site) }
-  claim if succeeds { result.follows_discharge_rule(site) }
-  claim if succeeds { result.has_due_warnings(site) }
+pub fn balance(site: Site, tariff: Tariff) -> WaterBalance {
+  claim if succeeds { site.is_billable(tariff) }
+  claim if site.is_billable(tariff) { succeeds or fails TooLarge }
+  claim if succeeds {
+    result.follows_credit_rules(site.towers, tariff.fallback_credit_percent)
+  }
+
+  claim if succeeds { result.follows_readings(site, tariff) }
+  claim if succeeds { result.follows_discharge_rule(site, tariff) }
+  claim if succeeds { result.has_due_warnings(site, tariff) }
 
   site.check()
-  logbook = Logbook(site.readings, site.period)
+  logbook = Logbook(site, tariff)
   supplied = total_supplied(site.supply_meters, logbook)
   supply = trace(site.supply_meters, logbook)
   drains = trace(site.drain_meters, logbook)
   headroom = headroom_by_tower(site.drain_meters, logbook)
-  balances = balance_towers(site.towers, supply, drains, fallback, headroom)
+  balances = balance_towers(site.towers, supply, drains, tariff.fallback_credit_percent, headroom)
   prove every each in balances {
-    each.drainage.units == water_at(each.tower, places(site.drain_meters, site.evidence()))
+    each.drainage.units == water_at(each.tower, places(site.drain_meters, site.evidence(tariff)))
   } by {
-    rows_hold_the_water(each.tower, drains, places(site.drain_meters, site.evidence()))
+    rows_hold_the_water(each.tower, drains, places(site.drain_meters, site.evidence(tariff)))
   }
 
   sewage = supplied - balances.sum(tower => tower.credit)
@@ -61,8 +65,8 @@ pub fn balance(site: Site, fallback: Percent) -> WaterBalance {
 
 // The supply is what the utility's meters read, and every meter has the row that its readings and
 // its place call for.
-pub spec fn WaterBalance.follows_readings(self, site: Site) -> Bool {
-  evidence = site.evidence()
+pub spec fn WaterBalance.follows_readings(self, site: Site, tariff: Tariff) -> Bool {
+  evidence = site.evidence(tariff)
   (every meter in site.supply_meters { is_read(meter, evidence) })
     and @supplied.units == site.supply_meters.sum(meter => metered(meter, evidence))
     and are_rows_of(@supply, places(site.supply_meters, evidence))
@@ -78,13 +82,13 @@ pub spec fn WaterBalance.follows_credit_rules(self, ids: [Text], fallback: Perce
 }
 
 // Each tower's discharge is its estimate, or its ceiling if that's less.
-pub spec fn WaterBalance.follows_discharge_rule(self, site: Site) -> Bool {
+pub spec fn WaterBalance.follows_discharge_rule(self, site: Site, tariff: Tariff) -> Bool {
   every each in @towers {
     each.discharge.units
-      == if has_ceiling(each.tower, site.drain_meters, site.evidence()) {
+      == if has_ceiling(each.tower, site.drain_meters, site.evidence(tariff)) {
         min(
           each.estimated_discharge(@drains),
-          ceiling(each.tower, site.drain_meters, site.evidence()),
+          ceiling(each.tower, site.drain_meters, site.evidence(tariff)),
         )
       } else {
         each.estimated_discharge(@drains)
@@ -92,8 +96,8 @@ pub spec fn WaterBalance.follows_discharge_rule(self, site: Site) -> Bool {
   }
 }
 
-pub spec fn WaterBalance.has_due_warnings(self, site: Site) -> Bool {
-  drained = site.drain_meters.sum(meter => outermost_read(meter, site.evidence()))
+pub spec fn WaterBalance.has_due_warnings(self, site: Site, tariff: Tariff) -> Bool {
+  drained = site.drain_meters.sum(meter => outermost_read(meter, site.evidence(tariff)))
   sewage = @supplied.units - @towers.sum(tower => tower.credit.units)
   @unexplained_drainage.units == max(drained - sewage, 0)
     and every tower in @towers { tower.has_due_warnings(@supply, @drains) }
@@ -134,7 +138,7 @@ fn utility_volume(meter: Meter, logbook: Logbook) -> Volume {
   claim if succeeds { result.units == metered(meter, logbook.evidence) }
 
   match logbook.usage_of(meter.id) {
-    :measured(volume) => volume
+    :measured(measurement) => measurement.volume
     :unread(defect) => fail SiteError.utility_meter_unread(meter.id, defect)
   }
 }
@@ -146,7 +150,7 @@ fn total_drained(drain_meters: [Meter], logbook: Logbook) -> i128 {
   var total: i128 = 0
   for meter in drain_meters {
     total += match logbook.usage_of(meter.id) {
-      :measured(volume) => volume.units
+      :measured(measurement) => measurement.volume.units
       :unread(_) => total_drained(meter.submeters, logbook)
     }
   }

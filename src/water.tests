@@ -1,10 +1,14 @@
-import ./fixtures { day, meter, reading, readings_of, tower_meter, two_towers, without_readings }
+import ./fixtures {
+  city_tariff, day, meter, reading, readings_of, tower_meter, two_towers, without_readings,
+}
 import ./readings { Defect }
 
-fn credits(site: Site) -> List<Volume> { balance(site, 20).towers.map(tower => tower.credit) }
+fn credits(site: Site) -> List<Volume> {
+  balance(site, city_tariff()).towers.map(tower => tower.credit)
+}
 
 test "water that reaches one tower through another's meter is credited once" {
-  water = balance(two_towers(), 20)
+  water = balance(two_towers(), city_tariff())
   expect water.supplied == 1000
   expect water.towers.map(tower => (tower.intake, tower.credit)) == [(600, 450), (300, 200)]
   expect water.credited() == 650
@@ -31,15 +35,15 @@ test "the supply is the sum of the utility's meters" {
   var site = two_towers()
   site.supply_meters.push(tower_meter("second-main", "B"))
   site.readings.append(readings_of([("second-main", 50)]))
-  expect balance(site, 20).supplied == 1050
+  expect balance(site, city_tariff()).supplied == 1050
   expect credits(site) == [450, 250]
 }
 
 test "there's no balance without the utility's readings" {
-  expect balance(without_readings(two_towers(), "main"), 20) fails SiteError.utility_meter_unread(
-    "main",
-    Defect { kind: :missing, date: day(2) },
-  )
+  expect balance(
+    without_readings(two_towers(), "main"),
+    city_tariff(),
+  ) fails SiteError.utility_meter_unread("main", Defect { kind: :missing, date: day(2) })
 }
 
 // A's meter shows 1,000 and its submeter 10, but the meter inside that one shows 600.
@@ -63,7 +67,7 @@ test "an intake that's worked out from a contradictory submeter isn't measured" 
     ]),
   }
 
-  tower = balance(site, 20).towers[0]
+  tower = balance(site, city_tariff()).towers[0]
   expect (tower.intake, tower.credit) == (400, 80)
   expect tower.problems
     == [:faulty_meter(towers.FaultyMeter { meter: "outer", fault: :contradictory_submeter })]
@@ -79,7 +83,7 @@ test "nor is a drainage that's worked out from one" {
     readings: readings_of([("main", 3000), ("outer", 1000), ("wash", 10), ("hose", 600)]),
   }
 
-  tower = balance(site, 20).towers[0]
+  tower = balance(site, city_tariff()).towers[0]
   expect (tower.drainage, tower.credit, tower.discharge) == (400, 600, 990)
   expect tower.problems
     == [:faulty_meter(towers.FaultyMeter { meter: "outer", fault: :contradictory_submeter })]
@@ -100,7 +104,7 @@ fn with_outfalls(east: Volume, west: Volume) -> Site {
 
 test "outfalls may total more than a volume holds, as long as what's unexplained fits" {
   largest: Volume = 9_223_372_036_854_775.807
-  water = balance(with_outfalls(largest, 800), 20)
+  water = balance(with_outfalls(largest, 800), city_tariff())
   expect (water.towers[0].discharge, water.unexplained_drainage) == (800, largest)
-  expect balance(with_outfalls(largest, 800.001), 20) fails TooLarge {}
+  expect balance(with_outfalls(largest, 800.001), city_tariff()) fails TooLarge {}
 }
