@@ -28,6 +28,7 @@ pub type Site = site.Site
 pub type Period = readings.Period
 pub type Meter = meters.Meter
 pub type Reading = readings.Reading
+pub type Reset = readings.Reset
 pub type Sample = strength.Sample
 
 // What the utility charges.

@@ -81,6 +81,9 @@ test "a site that can't be billed is refused" with scenarios {
       == refused(`in the site: "readings[0].register": must have at most 3 digits after the point`)
     expect run_with_site("81200", "91200")
       == refused("the utility's meter main has run backward on 2026-08-01")
+    reset = `{"meter": "mian", "date": "2020-01-01", "from": 100000, "to": 0}`
+    expect run_with_site(`"samples"`, `"resets": [` + reset + `], "samples"`)
+      == refused("there's a reset for meter mian, which isn't among the site's meters")
     expect run_with_site("86400", "9000000000000000")
       == refused("a volume or a charge is too large to calculate")
   })

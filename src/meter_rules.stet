@@ -1,7 +1,7 @@
 // What each row of a water balance has to say, in terms of the site's own meters and readings. None
 // of this runs: it's what meters.stet is proved against. Volumes are in thousandths of a unit.
 import ./meters { Fault, Flow, Meter }
-import ./reading_rules { advance, is_in, is_sound, stand_in }
+import ./reading_rules { advance, are_reset_dates, is_in, is_sound, stand_in }
 import ./readings { Evidence }
 
 pub spec fn is_read(meter: Meter, evidence: Evidence) -> Bool {
@@ -125,8 +125,9 @@ pub spec fn has_due_adjustments(flow: Flow, meter: Meter, evidence: Evidence) ->
   if is_read(meter, evidence) {
     flow.opening_stand_in == stand_in(history, evidence.period.start)
       and flow.closing_stand_in == stand_in(history, evidence.period.end)
+      and are_reset_dates(flow.reset_dates, history)
   } else {
-    flow.opening_stand_in is none and flow.closing_stand_in is none
+    flow.opening_stand_in is none and flow.closing_stand_in is none and flow.reset_dates.is_empty()
   }
 }
 

@@ -49,6 +49,8 @@ pub data Flow {
   // The dates on which it was read in place of the period's first and last.
   opening_stand_in: Date? = none,
   closing_stand_in: Date? = none,
+  // The date of each reset that's part of its volume, in order.
+  reset_dates: List<Date> = [],
 }
 
 pub fn Flow.serves(self, tower: Str) -> Bool { @tower is some(name) and name == tower }
@@ -207,6 +209,7 @@ fn Gauge.trace(self, trusted: Volume, depth: Size) -> List<Flow> {
     flow.metered = measurement.volume
     flow.opening_stand_in = measurement.opening_stand_in
     flow.closing_stand_in = measurement.closing_stand_in
+    flow.reset_dates = measurement.reset_dates
   }
 
   prove meter_rules.is_row_of(flow, Place {

@@ -1,10 +1,15 @@
 // When a meter is read, and what it then shows. None of this runs: it's what readings.stet is
 // proved against. Volumes are in thousandths of a unit.
 import time { Date, epoch_day }
-import ./readings { Defect, Measurement, Period, Reading, Usage }
+import ./readings { Defect, Entry, Measurement, Period, Reading, Reset, Usage }
 
-// One meter's readings, and the grace that it gets in a period.
-pub spec data History { readings: List<Reading>, period: Period, grace_days: Int }
+// One meter's readings and resets, and the grace that it gets in a period.
+pub spec data History {
+  readings: List<Reading>,
+  resets: List<Reset>,
+  period: Period,
+  grace_days: Int,
+}
 
 // There's a volume just if the readings are sound. Otherwise the defect that's reported is really
 // there.
@@ -19,6 +24,16 @@ spec fn is_measurement_of(measurement: Measurement, history: History) -> Bool {
   measurement.volume.units == advance(history)
     and measurement.opening_stand_in == stand_in(history, history.period.start)
     and measurement.closing_stand_in == stand_in(history, history.period.end)
+    and are_reset_dates(measurement.reset_dates, history)
+}
+
+// The date of each reset that applies is listed once, in order.
+pub spec fn are_reset_dates(dates: [Date], history: History) -> Bool {
+  span_of(history) is some(span)
+    and (every at in 1..dates.size { dates[at - 1] < dates[at] })
+    and every date: Date {
+      dates.has(date) == any reset in history.resets { applies(reset, span) and reset.date == date }
+    }
 }
 
 // The date of the reading that's used for `due`, if there's one near enough.
@@ -51,19 +66,31 @@ spec fn span_of(history: History) -> Period? {
   if start < end { Period { start, end } } else { none }
 }
 
-// The meter has an opening and a closing date, and all its readings from one to the other agree.
+// The meter has an opening and a closing date, and all its readings and resets from one to the
+// other agree.
 pub spec fn is_sound(history: History) -> Bool {
-  span_of(history) is some(span) and every a in history.readings {
-    every b in history.readings {
-      if is_within(a, span) and is_within(b, span) { agree(a, b) }
-    }
+  span = span_of(history) else return false
+  entries = entries_in(history, span)
+  every a in entries {
+    every b in entries { agree(a, b, entries) }
   }
 }
 
-// How far the register moved, if the readings are sound.
+// How far the registers moved, if the readings are sound.
 pub spec fn advance(history: History) -> Int {
   span = span_of(history) else return 0
-  register_on(history.readings, span.end) - register_on(history.readings, span.start)
+  register_on(history.readings, span.end)
+    - register_on(history.readings, span.start)
+    + distinct(history.resets)
+      .sum(reset => if applies(reset, span) { reset.from.units - reset.to.units } else { 0 })
+}
+
+pub spec fn distinct(resets: [Reset]) -> [Reset] {
+  claim every reset: Reset { result.has(reset) == resets.has(reset) }
+
+  last = resets.last() else return []
+  rest = resets[..resets.size - 1]
+  if rest.has(last) { distinct(rest) } else { distinct(rest) + [last] }
 }
 
 spec fn register_on(readings: [Reading], date: Date) -> Int {
@@ -82,30 +109,62 @@ spec fn is_within(reading: Reading, period: Period) -> Bool {
   period.start <= reading.date <= period.end
 }
 
-// Taken both ways round, this also makes two readings on one date equal.
-pub spec fn agree(a: Reading, b: Reading) -> Bool {
-  if a.date <= b.date { a.register <= b.register }
+spec fn applies(reset: Reset, span: Period) -> Bool { span.start < reset.date <= span.end }
+
+spec fn entries_in(history: History, span: Period) -> [Entry] {
+  resets = history.resets.filter(reset => applies(reset, span))
+  readings = history.readings.filter(reading => is_within(reading, span))
+  resets.map(each => Entry {
+    date: each.date,
+    is_reading: false,
+    before: each.from,
+    after: each.to,
+  })
+    + readings.map(each => Entry {
+      date: each.date,
+      is_reading: true,
+      before: each.register,
+      after: each.register,
+    })
 }
 
-pub spec fn is_in(defect: Defect, history: History) -> Bool {
-  History { readings, period, .. } = history
-  if span_of(history) is some(span) {
-    any a in readings {
-      any b in readings {
-        is_within(a, span) and is_within(b, span) and is_between(defect, a, b)
-      }
-    }
-  } else {
-    defect.kind == :missing
-      and (defect.date == period.start or defect.date == period.end)
-      and not is_read_on(readings, defect.date)
+// A reading on a reset's date comes after it.
+pub spec fn is_before(a: Entry, b: Entry) -> Bool {
+  a.date < b.date or (a.date == b.date and not a.is_reading and b.is_reading)
+}
+
+pub spec fn agree(a: Entry, b: Entry, entries: [Entry]) -> Bool {
+  not conflict(a, b) and not runs_backward(a, b, entries)
+}
+
+spec fn conflict(a: Entry, b: Entry) -> Bool {
+  a.date == b.date and a.is_reading == b.is_reading and a != b
+}
+
+// With no reset between them, these two figures are from one register.
+spec fn runs_backward(earlier: Entry, later: Entry, entries: [Entry]) -> Bool {
+  is_before(earlier, later) and later.before < earlier.after and not any entry in entries {
+    not entry.is_reading and is_before(earlier, entry) and is_before(entry, later)
   }
 }
 
-pub spec fn is_between(defect: Defect, earlier: Reading, later: Reading) -> Bool {
+pub spec fn is_in(defect: Defect, history: History) -> Bool {
+  if span_of(history) is some(span) {
+    entries = entries_in(history, span)
+    any a in entries {
+      any b in entries { is_between(defect, a, b, entries) }
+    }
+  } else {
+    defect.kind == :missing
+      and (defect.date == history.period.start or defect.date == history.period.end)
+      and not is_read_on(history.readings, defect.date)
+  }
+}
+
+pub spec fn is_between(defect: Defect, earlier: Entry, later: Entry, entries: [Entry]) -> Bool {
   later.date == defect.date and match defect.kind {
     :missing => false
-    :conflicting => earlier.date == later.date and earlier.register != later.register
-    :backward => earlier.date < later.date and earlier.register > later.register
+    :conflicting => conflict(earlier, later)
+    :backward => runs_backward(earlier, later, entries)
   }
 }

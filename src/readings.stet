@@ -2,8 +2,10 @@
 import json { Json }
 import time { Date, days_between }
 import ./meters { Meter }
-import ./quantities { Volume }
-import ./reading_rules { History, agree, follows_from, is_between, nearest_date }
+import ./quantities { Quantity, TooLarge, Volume }
+import ./reading_rules {
+  History, agree, distinct, follows_from, is_between, is_before, nearest_date,
+}
 import ./site { Site }
 import ./tariff { GraceDays, Tariff }
 
@@ -12,6 +14,13 @@ pub data Period { start: Date, end: Date } where start < end, "must end after it
 
 // What a meter's cumulative register showed on a date.
 pub data Reading { meter: Text, date: Date, register: Volume }
+
+// A register that was replaced or rolled over, with the old one's last figure and the new one's
+// first.
+pub data Reset { meter: Text, date: Date, from: Volume, to: Volume }
+
+// A reading or a reset, with what the register showed just before it and just after.
+pub data Entry { date: Date, is_reading: Bool, before: Volume, after: Volume }
 
 // Why a meter's readings don't give a volume, and the date to look at.
 pub data Defect is Json { kind: DefectKind, date: Date }
@@ -32,11 +41,15 @@ pub data Measurement {
   // The dates of any readings that stand in for those of the period's first and last dates.
   opening_stand_in: Date? = none,
   closing_stand_in: Date? = none,
+  reset_dates: List<Date> = [],
 }
 
 pub type Usage = measured(Measurement) | unread(Defect)
 
 pub fn Period.has_reading(self, reading: Reading) -> Bool { @start <= reading.date <= @end }
+
+// A reading on a reset's date comes after it, so a reset on the first date is the last period's.
+fn Period.has_reset(self, reset: Reset) -> Bool { @start < reset.date <= @end }
 
 // A sample on the day that two periods share belongs to the later one, so it's only billed once.
 pub fn Period.has_sample_date(self, date: Date) -> Bool { @start <= date < @end }
@@ -45,6 +58,7 @@ pub fn Period.has_sample_date(self, date: Date) -> Bool { @start <= date < @end 
 pub spec data Evidence {
   supply_meters: List<Meter>,
   readings: List<Reading>,
+  resets: List<Reset>,
   period: Period,
   grace_days: GraceDays,
 }
@@ -52,6 +66,7 @@ pub spec data Evidence {
 pub spec fn Evidence.about(self, meter: Str) -> History {
   History {
     readings: @readings_of(meter),
+    resets: @resets_of(meter),
     period: @period,
     grace_days: if @is_utility_meter(meter) { 0 } else { @grace_days },
   }
@@ -61,22 +76,29 @@ spec fn Evidence.readings_of(self, meter: Str) -> [Reading] {
   @readings.filter(reading => reading.meter == meter)
 }
 
+spec fn Evidence.resets_of(self, meter: Str) -> [Reset] {
+  @resets.filter(reset => reset.meter == meter)
+}
+
 spec fn Evidence.is_utility_meter(self, id: Str) -> Bool {
   any meter in @supply_meters { meter.id == id }
 }
 
-// The same readings, arranged so that one meter's are quick to find.
+// The same readings and resets, arranged so that one meter's are quick to find.
 pub type Logbook {
   period: Period,
   grace_days: GraceDays,
   utility_meters: Set<Text>,
   readings: Map<Text, List<Reading>>,
+  resets: Map<Text, List<Reset>>,
   pub readonly evidence: ProofOnly<Evidence>,
 }
   claim @period == @evidence.period and @grace_days == @evidence.grace_days
   claim every id: Text { @utility_meters.has(id) == @evidence.is_utility_meter(id) }
   claim every reading in @evidence.readings { @readings.has(reading.meter) }
   claim every meter, own in @readings { own == @evidence.readings_of(meter) }
+  claim every reset in @evidence.resets { @resets.has(reset.meter) }
+  claim every meter, own in @resets { own == @evidence.resets_of(meter) }
 
 pub fn Logbook.new(site: Site, tariff: Tariff) -> Logbook {
   claim result.evidence == site.evidence(tariff)
@@ -86,21 +108,24 @@ pub fn Logbook.new(site: Site, tariff: Tariff) -> Logbook {
     grace_days: tariff.reading_grace_days,
     utility_meters: Set.of(site.supply_meters.map(meter => meter.id)),
     readings: site.readings.group_by(reading => reading.meter),
+    resets: site.resets.group_by(reset => reset.meter),
     evidence: proof_only(site.evidence(tariff)),
   }
 }
 
 pub fn Logbook.usage_of(self, meter: Str) -> Usage {
-  claim follows_from(result, @evidence.about(meter))
+  claim if succeeds { follows_from(result, @evidence.about(meter)) }
 
   grace_days = if @utility_meters.has(meter) { 0 } else { @grace_days }
-  usage(@readings.get(meter) else [], @period, grace_days)
+  usage(@readings.get(meter) else [], @resets.get(meter) else [], @period, grace_days)
 }
 
-// Takes the readings of one meter, in any order. Those before the opening one or after the closing
-// one are ignored.
-pub fn usage(readings: [Reading], period: Period, grace_days: GraceDays) -> Usage {
-  claim follows_from(result, History { readings, period, grace_days })
+// Takes the readings and resets of one meter, in any order. Those before the opening one or after
+// the closing one are ignored.
+pub fn usage(readings: [Reading], resets: [Reset], period: Period, grace_days: GraceDays) -> Usage {
+  claim if succeeds {
+    follows_from(result, History { readings, resets, period, grace_days })
+  }
 
   opening = nearest(readings, period.start, grace_days) else return missing(period.start)
   closing = nearest(readings, period.end, grace_days) else return missing(period.end)
@@ -111,13 +136,19 @@ pub fn usage(readings: [Reading], period: Period, grace_days: GraceDays) -> Usag
   }
 
   span = Period { start: opening.date, end: closing.date }
-  log = readings.filter(reading => span.has_reading(reading)).sorted_by(reading => reading.date)
+  applied = without_repeats(resets).filter(reset => span.has_reset(reset))
+  var log = applied.map(reset => reset.entry())
+    + readings.filter(reading => span.has_reading(reading)).map(reading => reading.entry())
+  log.sort_by(entry => (entry.date, entry.is_reading))
   if first_contradiction(log) is some(defect) { return :unread(defect) }
 
+  carried_over = applied.sum(reset => i128(reset.from.units) - reset.to.units)
+  units = carried_over + closing.register.units - opening.register.units
   :measured(Measurement {
-    volume: closing.register - opening.register,
+    volume: Quantity.units(Int.of(units) else fail TooLarge {}),
     opening_stand_in: if span.start == period.start { none } else { span.start },
     closing_stand_in: if span.end == period.end { none } else { span.end },
+    reset_dates: applied.map(reset => reset.date).sorted(),
   })
 }
 
@@ -132,36 +163,60 @@ fn nearest(readings: [Reading], due: Date, grace_days: GraceDays) -> read Readin
   if days_between(due, best.date).abs() <= grace_days { best } else { none }
 }
 
-// Takes readings in order of date.
-fn first_contradiction(log: [Reading]) -> Defect? {
+fn without_repeats(resets: [Reset]) -> List<Reset> {
+  claim result == distinct(resets)
+
+  Set.of(resets).keys()
+}
+
+fn Reading.entry(self) -> Entry {
+  Entry { date: @date, is_reading: true, before: @register, after: @register }
+}
+
+fn Reset.entry(self) -> Entry {
+  Entry { date: @date, is_reading: false, before: @from, after: @to }
+}
+
+// They're two readings, or two resets, on one date.
+fn Entry.coincides_with(self, other: Entry) -> Bool {
+  @date == other.date and @is_reading == other.is_reading
+}
+
+// Takes entries in order of date, with each date's resets before its readings.
+fn first_contradiction(log: [Entry]) -> Defect? {
   proved require every later in 0..log.size {
-    every earlier in 0..later { log[earlier].date <= log[later].date }
+    every earlier in 0..later { not is_before(log[later], log[earlier]) }
   }
 
   claim if result is none {
     every a in log {
-      every b in log { agree(a, b) }
+      every b in log { agree(a, b, log) }
     }
   }
 
   claim if result is some(defect) {
     any a in log {
-      any b in log { is_between(defect, a, b) }
+      any b in log { is_between(defect, a, b, log) }
     }
   }
 
   for at in 1..log.size {
     invariant every a in log.first_items(at) {
-      every b in log.first_items(at) { agree(a, b) }
+      every b in log.first_items(at) { agree(a, b, log) }
     }
 
     earlier = log[at - 1]
     later = log[at]
-    if later.date == earlier.date and later.register != earlier.register {
-      return Defect { kind: :conflicting, date: later.date }
+    if later.coincides_with(earlier) {
+      if later != earlier { return Defect { kind: :conflicting, date: later.date } }
+    } else if later.before < earlier.after {
+      // Two different resets are reported as that, whichever of them was listed first.
+      is_disputed = not later.is_reading
+        and log.get(at + 1) is some(next)
+        and next.coincides_with(later)
+        and next != later
+      return Defect { kind: if is_disputed { :conflicting } else { :backward }, date: later.date }
     }
-
-    if later.register < earlier.register { return Defect { kind: :backward, date: later.date } }
   }
 
   none

@@ -1,7 +1,7 @@
 import ./fixtures { day, july, reading }
 
 fn usage_of(log: [(Int, Volume)], grace_days: GraceDays = 0, period: Period = july()) -> Usage {
-  usage(log.map(((number, register)) => reading("m", number, register)), period, grace_days)
+  usage(log.map(((number, register)) => reading("m", number, register)), [], period, grace_days)
 }
 
 fn measured(volume: Volume, opened: Int? = none, closed: Int? = none) -> Usage {
@@ -82,4 +82,60 @@ test "there's a volume just when both ends are read and no two readings disagree
   is_complete = inside.any(entry => entry.0 == 2) and inside.any(entry => entry.0 == 30)
   is_consistent = inside.all(a => inside.all(b => a.0 > b.0 or a.1 <= b.1))
   expect (usage_of(log) is :measured(_)) == (is_complete and is_consistent)
+}
+
+// Each reset is a day, a `from` and a `to`.
+fn usage_across(log: [(Int, Volume)], resets: [(Int, Volume, Volume)]) -> Usage {
+  usage(
+    log.map(((number, register)) => reading("m", number, register)),
+    resets.map(((number, from, to)) => Reset { meter: "m", date: day(number), from, to }),
+    july(),
+    0,
+  )
+}
+
+fn measured_across(volume: Volume, reset_days: [Int]) -> Usage {
+  :measured(Measurement { volume, reset_dates: reset_days.map(number => day(number)) })
+}
+
+test "each reset carries its water over once, in whatever order they're listed" {
+  expect usage_across([(2, 90), (30, 510)], [(20, 7, 500), (10, 100, 0), (20, 7, 500)])
+    == measured_across(27, [10, 20])
+  expect usage_across([(2, 90), (30, 90)], [(10, 90, 90)]) == measured_across(0, [10])
+}
+
+test "a reading on a reset's date comes after it" {
+  expect usage_across([(2, 90), (10, 3), (30, 5)], [(10, 100, 0)]) == measured_across(15, [10])
+  expect usage_across([(2, 90), (10, 100), (30, 5)], [(10, 100, 0)]) == unread(:backward, 30)
+  expect usage_across([(2, 90), (30, 5)], [(30, 100, 0)]) == measured_across(15, [30])
+}
+
+test "resets that don't apply are ignored, even if they disagree" {
+  number = each(1, 2, 31)
+  expect usage_across([(2, 90), (30, 95)], [(number, 100, 0), (number, 7, 99)]) == measured(5)
+}
+
+test "a reading or a `from` can't be below the reading or the `to` before it" {
+  expect usage_across([(2, 90), (30, 5)], [(10, 89.999, 0)]) == unread(:backward, 10)
+  expect usage_across([(2, 90), (30, 5)], [(10, 100, 5.001)]) == unread(:backward, 30)
+  expect usage_across([(2, 90), (30, 5)], [(10, 100, 8), (20, 7, 0)]) == unread(:backward, 20)
+}
+
+test "two resets on one date are different readings, even if one or both run backward" {
+  (first, second) = (each(80, 100), each(85, 105))
+  expect usage_across([(2, 90), (30, 5)], [(10, Volume(first), 0), (10, Volume(second), 0)])
+    == unread(:conflicting, 10)
+}
+
+test "a reset doesn't stand in for a reading" {
+  expect usage_across([(30, 5)], [(2, 100, 0)]) == unread(:missing, 2)
+  expect usage_across([(2, 90)], [(30, 100, 0)]) == unread(:missing, 30)
+}
+
+test "resets are refused as too large only if they give a volume that is" {
+  largest: Volume = 9_223_372_036_854_775.807
+  resets = [(10, largest, Volume(0)), (20, largest, Volume(0))]
+  expect usage_across([(2, largest), (30, 0)], resets) == measured_across(largest, [10, 20])
+  expect usage_across([(2, largest), (30, 0.001)], resets) fails TooLarge {}
+  expect usage_across([(2, 0), (25, 1), (30, 0)], resets) == unread(:backward, 30)
 }

@@ -138,6 +138,7 @@ fn adjustments(flow: Flow, itemized: Bill) -> List<Text> {
     found.push("meter {flow.meter} was read on {date} in place of {itemized.period.end}")
   }
 
+  for date in flow.reset_dates { found.push("meter {flow.meter} was reset on {date}") }
   found
 }
 

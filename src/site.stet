@@ -4,7 +4,7 @@ part proofs/site
 import json { Json }
 import ./meter_rules
 import ./meters { Meter, all_meters }
-import ./readings { Defect, Evidence, Period, Reading }
+import ./readings { Defect, Evidence, Period, Reading, Reset }
 import ./strength { Sample }
 import ./tariff { Tariff }
 
@@ -18,12 +18,14 @@ pub data Site is Json {
   drain_meters: List<Meter> = [],
   readings: List<Reading> = [],
   samples: List<Sample> = [],
+  resets: List<Reset> = [],
 }
 
 internal spec fn Site.evidence(self, tariff: Tariff) -> Evidence {
   Evidence {
     supply_meters: @supply_meters,
     readings: @readings,
+    resets: @resets,
     period: @period,
     grace_days: tariff.reading_grace_days,
   }
@@ -35,6 +37,7 @@ pub type SiteError =
   | duplicate_meter(Text)
   | unknown_tower(Text)
   | unknown_meter(Text)
+  | unknown_reset_meter(Text)
   | utility_meter_unread(Text, Defect)
 
 SiteError is Shown {
@@ -45,6 +48,8 @@ SiteError is Shown {
       :duplicate_meter(id) => "meter {id} is listed twice"
       :unknown_tower(id) => "tower {id} isn't among the site's towers"
       :unknown_meter(id) => "there's a reading for meter {id}, which isn't among the site's meters"
+      :unknown_reset_meter(id) =>
+        "there's a reset for meter {id}, which isn't among the site's meters"
       :utility_meter_unread(id, defect) => "the utility's meter {id} {defect}"
     }
   }
@@ -71,6 +76,10 @@ internal fn Site.check(self) {
   check_meters(@drain_meters, tower_ids, edit meter_ids)
   for reading in @readings {
     if not meter_ids.has(reading.meter) { fail SiteError.unknown_meter(reading.meter) }
+  }
+
+  for reset in @resets {
+    if not meter_ids.has(reset.meter) { fail SiteError.unknown_reset_meter(reset.meter) }
   }
 
   for sample in @samples {
@@ -125,6 +134,7 @@ pub spec fn Site.is_valid(self) -> Bool {
       if meter.tower is some(id) { @towers.has(id) }
     })
     and (every reading in @readings { has_id(meters, reading.meter) })
+    and (every reset in @resets { has_id(meters, reset.meter) })
     and (every sample in @samples { @towers.has(sample.tower) })
 }
 

@@ -134,7 +134,8 @@ fn total_supplied(utility_meters: [Meter], logbook: Logbook) -> Volume {
 }
 
 fn utility_volume(meter: Meter, logbook: Logbook) -> Volume {
-  claim succeeds == is_read(meter, logbook.evidence)
+  claim if succeeds { is_read(meter, logbook.evidence) }
+  claim if is_read(meter, logbook.evidence) { succeeds or fails TooLarge }
   claim if succeeds { result.units == metered(meter, logbook.evidence) }
 
   match logbook.usage_of(meter.id) {
@@ -145,7 +146,9 @@ fn utility_volume(meter: Meter, logbook: Logbook) -> Volume {
 
 // What the drains show, in thousandths of a unit. Unlike the supply, it needn't fit in a Volume.
 fn total_drained(drain_meters: [Meter], logbook: Logbook) -> i128 {
-  claim result == drain_meters.sum(meter => outermost_read(meter, logbook.evidence))
+  claim if succeeds {
+    result == drain_meters.sum(meter => outermost_read(meter, logbook.evidence))
+  }
 
   var total: i128 = 0
   for meter in drain_meters {

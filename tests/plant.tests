@@ -1,7 +1,7 @@
 // Builds a site with a plant meter and two towers, and bills it at the example tariff with grace.
 import json
 import time { Date }
-import waterbill { Bill, Meter, Period, Reading, Site, Tariff, Volume }
+import waterbill { Bill, Meter, Period, Reading, Reset, Site, Tariff, Volume }
 import ./outfall { tds_sample }
 
 const example_tariff: Str = embed "../examples/tariff.json"
@@ -52,6 +52,10 @@ pub fn read_as(edit site: Site, meter: Str, registers: [(Str, Volume)]) {
 
 pub fn show(edit site: Site, meter: Str, volume: Volume) {
   read_as(edit site, meter, [("07-01", 0), ("08-01", volume)])
+}
+
+pub fn reset(meter: Str, day: Str, from: Volume, to: Volume) -> Reset {
+  Reset { meter, date: date(day), from, to }
 }
 
 // Every note but the two that end each bill here, which say that there are no chloride samples.
