@@ -1,10 +1,9 @@
 // The ceiling on a tower's discharge, in terms of the site's own drain meters and readings. None of
 // this runs: it's what ceilings.stet is proved against. Volumes are in thousandths of a unit.
-import ./meter_rules {
-  Place, is_contradictory, is_read, metered, share_at, submetered, trusted_part,
-}
+import ./meter_rules { Place, is_contradictory, is_read, share_at, submetered, trusted_part }
 import ./meters { Meter }
 import ./readings { Evidence }
+import ./trim_rules { trimmed }
 
 // The tower has a drain meter, and each one that it has is reliable or drains to one that is.
 pub spec fn has_ceiling(tower: Text, outfalls: [Meter], evidence: Evidence) -> Bool {
@@ -46,7 +45,7 @@ pub spec fn ceiling(tower: Text, outfalls: [Meter], evidence: Evidence) -> Int {
 pub spec fn ceiling_within(tower: Text, meter: Meter, trusted: Int, evidence: Evidence) -> Int {
   overrun = max(submetered(meter, evidence) - trusted, 0)
   if is_reliable(meter, evidence) and reaches(tower, meter, evidence) {
-    metered(meter, evidence) - meter.submeters.sum(
+    trimmed(meter.id, evidence) - meter.submeters.sum(
       inner => counted_for_others(tower, inner, trusted_part(inner, overrun, evidence), evidence)
     )
   } else {

@@ -9,14 +9,17 @@ import ./meter_rules { places, places_among, places_within, share_at, trusted_pa
 import ./meters { Gauge, Meter }
 import ./quantities { Volume, remainder }
 import ./readings { Evidence, Logbook }
+import ./trims { Trims }
 
 // How far a tower's ceiling is above its drainage, in thousandths of a unit. Several outfalls can
 // leave more room than a Volume holds.
 pub type Headroom = i128 where it >= 0
 
 // A tower that has no ceiling is left out.
-pub fn headroom_by_tower(outfalls: [Meter], logbook: Logbook) -> Map<Text, Headroom> {
+pub fn headroom_by_tower(outfalls: [Meter], logbook: Logbook, trims: Trims) -> Map<Text, Headroom> {
   spec evidence = logbook.evidence
+
+  proved require trims.evidence == evidence
 
   claim if succeeds {
     every tower: Text { result.has(tower) == has_ceiling(tower, outfalls, evidence) }
@@ -28,7 +31,7 @@ pub fn headroom_by_tower(outfalls: [Meter], logbook: Logbook) -> Map<Text, Headr
     }
   }
 
-  gauges = outfalls.map(meter => meters.gauge(meter, logbook))
+  gauges = outfalls.map(meter => meters.gauge(meter, logbook, trims))
   var headroom = Map<Text, Headroom>()
   _ = add_headroom_among(gauges, 0, edit headroom)
 

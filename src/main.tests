@@ -65,6 +65,8 @@ test "a tariff that makes no sense is refused" with scenarios {
         == refused(`in the tariff: "reading_grace_days": must be 0 to 10`)
     }
 
+    expect run_with_tariff(`"units"`, `"meter_tolerance_percent": 100.01, "units"`)
+      == refused(`in the tariff: "meter_tolerance_percent": must be 0 to 100`)
     expect run_with_tariff("strength_limits", "limits") == refused(
       "in the tariff: line 11: the name at column 3 isn't allowed here. Did you mean strength_limits?"
     )

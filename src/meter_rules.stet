@@ -3,13 +3,14 @@
 import ./meters { Fault, Flow, Meter }
 import ./reading_rules { advance, are_reset_dates, is_in, is_sound, stand_in }
 import ./readings { Evidence }
+import ./trim_rules { trimmed }
 
 pub spec fn is_read(meter: Meter, evidence: Evidence) -> Bool {
   opaque
   is_sound(evidence.about(meter.id))
 }
 
-// The volume of a meter that's read.
+// The volume of a meter that's read, before any trim.
 pub spec fn metered(meter: Meter, evidence: Evidence) -> Int {
   opaque
   advance(evidence.about(meter.id))
@@ -17,7 +18,7 @@ pub spec fn metered(meter: Meter, evidence: Evidence) -> Int {
 
 // An unread meter stands for its submeters.
 pub spec fn shown(meter: Meter, evidence: Evidence) -> Int {
-  if is_read(meter, evidence) { metered(meter, evidence) } else { submetered(meter, evidence) }
+  if is_read(meter, evidence) { trimmed(meter.id, evidence) } else { submetered(meter, evidence) }
 }
 
 pub spec fn submetered(meter: Meter, evidence: Evidence) -> Int {
@@ -29,10 +30,10 @@ pub spec fn implied(meter: Meter, evidence: Evidence) -> Int {
   claim result >= 0
 
   inside = meter.submeters.sum(submeter => implied(submeter, evidence))
-  if is_read(meter, evidence) { max(metered(meter, evidence), inside) } else { inside }
+  if is_read(meter, evidence) { max(trimmed(meter.id, evidence), inside) } else { inside }
 }
 
-// The total of the read meters here that aren't inside another read one.
+// The untrimmed total of the read meters here that aren't inside another read one.
 pub spec fn outermost_read(meter: Meter, evidence: Evidence) -> Int {
   if is_read(meter, evidence) {
     metered(meter, evidence)
@@ -119,15 +120,21 @@ pub spec fn is_row_of(flow: Flow, place: Place) -> Bool {
     and is_fault_of(flow.fault, place)
 }
 
-// A row says how its meter was read, and says nothing of the kind if it wasn't.
+// A row says how its meter was read and trimmed, and says nothing of the kind if it wasn't.
 pub spec fn has_due_adjustments(flow: Flow, meter: Meter, evidence: Evidence) -> Bool {
   history = evidence.about(meter.id)
+  volume = trimmed(meter.id, evidence)
   if is_read(meter, evidence) {
     flow.opening_stand_in == stand_in(history, evidence.period.start)
       and flow.closing_stand_in == stand_in(history, evidence.period.end)
       and are_reset_dates(flow.reset_dates, history)
+      and (flow.trimmed_to is not none) == (volume != metered(meter, evidence))
+      and (if flow.trimmed_to is some(listed) { listed.units == volume })
   } else {
-    flow.opening_stand_in is none and flow.closing_stand_in is none and flow.reset_dates.is_empty()
+    flow.opening_stand_in is none
+      and flow.closing_stand_in is none
+      and flow.reset_dates.is_empty()
+      and flow.trimmed_to is none
   }
 }
 

@@ -8,6 +8,7 @@ import ./meter_rules { are_rows_of, places_within, trusted_part, Place }
 import ./quantities { Volume, remainder, total_volume }
 import ./reading_rules { follows_from }
 import ./readings { Defect, Evidence, Logbook, Usage }
+import ./trims { Trims }
 
 // All the water that passes through a submeter also passes through its parent.
 pub data Meter {
@@ -41,6 +42,7 @@ pub data Flow {
   meter: Text,
   depth: Size,  // This is 0 for the outermost meters.
   tower: Text?,
+  // What its readings show, before any trim.
   metered: Volume?,
   // The water that passed through this meter and through none of its submeters. If there's a fault,
   // it's only as much as the meters around this one leave room for.
@@ -51,12 +53,14 @@ pub data Flow {
   closing_stand_in: Date? = none,
   // The date of each reset that's part of its volume, in order.
   reset_dates: List<Date> = [],
+  // The volume that's used in place of `metered`, if a trim changed it.
+  trimmed_to: Volume? = none,
 }
 
 pub fn Flow.serves(self, tower: Str) -> Bool { @tower is some(name) and name == tower }
 
-// A meter with its volume. One that's unread is taken to pass just what its submeters do, so that
-// they're still checked against the meters above it.
+// A meter with its volume after any trim. One that's unread is taken to pass just what its
+// submeters do, so that they're still checked against the meters above it.
 pub type Gauge {
   id: Text,
   pub readonly volume: Volume,
@@ -98,16 +102,17 @@ fn Gauge.has_hidden_branch(self) -> Bool {
   @submeters.any(submeter => submeter.may_divert_from(@tower))
 }
 
-pub fn gauge(meter: Meter, logbook: Logbook) -> Gauge {
+pub fn gauge(meter: Meter, logbook: Logbook, trims: Trims) -> Gauge {
+  proved require trims.evidence == logbook.evidence
   claim if succeeds {
     result.meter == meter and result.evidence == logbook.evidence
   }
 
-  submeters = meter.submeters.map(submeter => gauge(submeter, logbook))
+  submeters = meter.submeters.map(submeter => gauge(submeter, logbook, trims))
   submetered = total_volume(submeters.map(submeter => submeter.implied()))
   usage = logbook.usage_of(meter.id)
   volume = match usage {
-    :measured(measurement) => measurement.volume
+    :measured(measurement) => trims.volume_of(meter.id) else measurement.volume
     :unread(_) => submetered
   }
 
@@ -123,9 +128,29 @@ pub fn gauge(meter: Meter, logbook: Logbook) -> Gauge {
   }
 }
 
+// Adds up the untrimmed volumes of these meters, looking through unread ones. The total is in
+// thousandths of a unit, and needn't fit in a Volume.
+pub fn total_read(siblings: [Meter], logbook: Logbook) -> i128 {
+  claim if succeeds {
+    result == siblings.sum(meter => meter_rules.outermost_read(meter, logbook.evidence))
+  }
+
+  var total: i128 = 0
+  for meter in siblings {
+    total += match logbook.usage_of(meter.id) {
+      :measured(measurement) => measurement.volume.units
+      :unread(_) => total_read(meter.submeters, logbook)
+    }
+  }
+
+  total
+}
+
 // Returns a row for each meter, with every parent before its submeters.
-pub fn trace(outermost: [Meter], logbook: Logbook) -> List<Flow> {
+pub fn trace(outermost: [Meter], logbook: Logbook, trims: Trims) -> List<Flow> {
   spec entered = outermost.sum(meter => meter_rules.shown(meter, logbook.evidence))
+
+  proved require trims.evidence == logbook.evidence
 
   // Water is counted once: never more than the outermost meters show, whatever the readings are,
   // and exactly that much if none is in doubt.
@@ -135,7 +160,7 @@ pub fn trace(outermost: [Meter], logbook: Logbook) -> List<Flow> {
     are_rows_of(result, meter_rules.places(outermost, logbook.evidence))
   }
 
-  gauges = outermost.map(meter => gauge(meter, logbook))
+  gauges = outermost.map(meter => gauge(meter, logbook, trims))
   proof places_agree(gauges, outermost, logbook.evidence, 0, 0)
   trace_siblings(gauges, 0, 0)
 }
@@ -210,6 +235,7 @@ fn Gauge.trace(self, trusted: Volume, depth: Size) -> List<Flow> {
     flow.opening_stand_in = measurement.opening_stand_in
     flow.closing_stand_in = measurement.closing_stand_in
     flow.reset_dates = measurement.reset_dates
+    if @volume != measurement.volume { flow.trimmed_to = @volume }
   }
 
   prove meter_rules.is_row_of(flow, Place {

@@ -4,7 +4,8 @@ import ./site { Site }
 
 fn flows_of(root: Meter, volumes: [(Str, Volume)]) -> List<Flow> {
   site = Site { name: "", period: july(), supply_meters: [root], readings: readings_of(volumes) }
-  trace([root], Logbook(site, city_tariff()))
+  logbook = Logbook(site, city_tariff())
+  trace([root], logbook, Trims(site, city_tariff(), logbook))
 }
 
 fn shares(root: Meter, volumes: [(Str, Volume)]) -> List<(Volume, Fault?)> {

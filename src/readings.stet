@@ -2,7 +2,7 @@
 import json { Json }
 import time { Date, days_between }
 import ./meters { Meter }
-import ./quantities { Quantity, TooLarge, Volume }
+import ./quantities { Percent, Quantity, TooLarge, Volume }
 import ./reading_rules {
   History, agree, distinct, follows_from, is_between, is_before, nearest_date,
 }
@@ -57,10 +57,12 @@ pub fn Period.has_sample_date(self, date: Date) -> Bool { @start <= date < @end 
 // All that a site and a tariff say about the meters' volumes, as claims see it.
 pub spec data Evidence {
   supply_meters: List<Meter>,
+  drain_meters: List<Meter>,
   readings: List<Reading>,
   resets: List<Reset>,
   period: Period,
   grace_days: GraceDays,
+  tolerance: Percent,
 }
 
 pub spec fn Evidence.about(self, meter: Str) -> History {

@@ -139,6 +139,12 @@ fn adjustments(flow: Flow, itemized: Bill) -> List<Text> {
   }
 
   for date in flow.reset_dates { found.push("meter {flow.meter} was reset on {date}") }
+  if flow.trimmed_to is some(volume) {
+    found.push(
+      "meter {flow.meter} is trimmed to {volume.text().with_commas()} {itemized.units.name}"
+    )
+  }
+
   found
 }
 

@@ -5,7 +5,7 @@ part proofs/safeguards
 import ./bill
 import ./ceiling_rules { carries, ceiling, ceiling_within, has_ceiling }
 import ./meter_rules {
-  Place, are_rows_of, implied, is_contradictory, is_read, is_row_of, metered, places, places_among,
+  Place, are_rows_of, implied, is_contradictory, is_read, is_row_of, places, places_among,
   places_within, shown, submetered, trusted_part,
 }
 import ./meters { Flow, Meter, all_meters, is_faultless }
@@ -13,6 +13,7 @@ import ./readings { Evidence }
 import ./site { Site }
 import ./tariff { Tariff }
 import ./towers { TowerBalance, is_metered, water_of }
+import ./trim_rules { trimmed }
 
 // Every meter has one row, and it counts no water that any reading says went further.
 pub proof fn no_meter_counts_water_that_went_elsewhere(site: Site, tariff: Tariff) {
@@ -124,9 +125,9 @@ spec fn own_share(meter: Meter, evidence: Evidence) -> Int {
   passed(meter, evidence) - meter.submeters.sum(submeter => passed(submeter, evidence))
 }
 
-// The water that a meter's own readings show.
+// The water that a meter's own readings show, after any trim.
 spec fn passed(meter: Meter, evidence: Evidence) -> Int {
-  if is_read(meter, evidence) { metered(meter, evidence) } else { 0 }
+  if is_read(meter, evidence) { trimmed(meter.id, evidence) } else { 0 }
 }
 
 // If all the supply meters add up, none of them is in doubt, and the same goes for the drain

@@ -24,10 +24,12 @@ pub data Site is Json {
 internal spec fn Site.evidence(self, tariff: Tariff) -> Evidence {
   Evidence {
     supply_meters: @supply_meters,
+    drain_meters: @drain_meters,
     readings: @readings,
     resets: @resets,
     period: @period,
     grace_days: tariff.reading_grace_days,
+    tolerance: tariff.meter_tolerance_percent,
   }
 }
 

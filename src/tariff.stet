@@ -13,6 +13,8 @@ pub data Tariff is Json {
   strength_limits: Limits = [],
   // How far from the period's first or last date a submeter or a drain meter may be read.
   reading_grace_days: GraceDays = 0,
+  // How much more than a meter those inside it may show, and be trimmed to fit.
+  meter_tolerance_percent: Percent = 0,
 }
 
 pub type GraceDays = Int where 0 <= it <= 10

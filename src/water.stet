@@ -3,12 +3,13 @@ import json { Json }
 import ./ceiling_rules { ceiling, has_ceiling }
 import ./ceilings { Headroom, headroom_by_tower }
 import ./meter_rules { Place, are_rows_of, is_read, metered, outermost_read, places, water_at }
-import ./meters { Flow, Meter, counted, trace }
+import ./meters { Flow, Meter, counted, total_read, trace }
 import ./quantities { Percent, Quantity, TooLarge, Volume, total_volume }
 import ./readings { Logbook }
 import ./site { Site, SiteError, are_distinct }
 import ./tariff { Tariff }
 import ./towers { Side, TowerBalance, water_of }
+import ./trims { Trims }
 
 pub type WaterBalance {
   // What the utility's meters show.
@@ -47,9 +48,10 @@ pub fn balance(site: Site, tariff: Tariff) -> WaterBalance {
   site.check()
   logbook = Logbook(site, tariff)
   supplied = total_supplied(site.supply_meters, logbook)
-  supply = trace(site.supply_meters, logbook)
-  drains = trace(site.drain_meters, logbook)
-  headroom = headroom_by_tower(site.drain_meters, logbook)
+  trims = Trims(site, tariff, logbook)
+  supply = trace(site.supply_meters, logbook, trims)
+  drains = trace(site.drain_meters, logbook, trims)
+  headroom = headroom_by_tower(site.drain_meters, logbook, trims)
   balances = balance_towers(site.towers, supply, drains, tariff.fallback_credit_percent, headroom)
   prove every each in balances {
     each.drainage.units == water_at(each.tower, places(site.drain_meters, site.evidence(tariff)))
@@ -58,7 +60,7 @@ pub fn balance(site: Site, tariff: Tariff) -> WaterBalance {
   }
 
   sewage = supplied - balances.sum(tower => tower.credit)
-  unexplained = max(total_drained(site.drain_meters, logbook) - sewage.units, 0)
+  unexplained = max(total_read(site.drain_meters, logbook) - sewage.units, 0)
   unexplained_drainage = Quantity.units(Int.of(unexplained) else fail TooLarge {})
   WaterBalance { supplied, supply, drains, towers: balances, unexplained_drainage }
 }
@@ -142,23 +144,6 @@ fn utility_volume(meter: Meter, logbook: Logbook) -> Volume {
     :measured(measurement) => measurement.volume
     :unread(defect) => fail SiteError.utility_meter_unread(meter.id, defect)
   }
-}
-
-// What the drains show, in thousandths of a unit. Unlike the supply, it needn't fit in a Volume.
-fn total_drained(drain_meters: [Meter], logbook: Logbook) -> i128 {
-  claim if succeeds {
-    result == drain_meters.sum(meter => outermost_read(meter, logbook.evidence))
-  }
-
-  var total: i128 = 0
-  for meter in drain_meters {
-    total += match logbook.usage_of(meter.id) {
-      :measured(measurement) => measurement.volume.units
-      :unread(_) => total_drained(meter.submeters, logbook)
-    }
-  }
-
-  total
 }
 
 proof fn rows_hold_the_water(tower: Text, flows: [Flow], listed: [Place]) {

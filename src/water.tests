@@ -108,3 +108,18 @@ test "outfalls may total more than a volume holds, as long as what's unexplained
   expect (water.towers[0].discharge, water.unexplained_drainage) == (800, largest)
   expect balance(with_outfalls(largest, 800.001), city_tariff()) fails TooLarge {}
 }
+
+test "meters may total more than a volume holds, if they're trimmed to fit" {
+  largest: Volume = 9_223_372_036_854_775.807
+  site = Site {
+    name: "Test site",
+    period: fixtures.july(),
+    supply_meters: [meter("main", [meter("a"), meter("b")])],
+    readings: ["main", "a", "b"].flat_map(id => [reading(id, 2, 0), reading(id, 30, largest)]),
+  }
+
+  water = balance(site, Tariff { ..city_tariff(), meter_tolerance_percent: 100 })
+  half: Volume = 4_611_686_018_427_387.903
+  expect water.supply.map(row => row.counted) == [0.001, half, half]
+  expect balance(site, Tariff { ..city_tariff(), meter_tolerance_percent: 99.99 }) fails TooLarge {}
+}

@@ -1,4 +1,5 @@
-// Builds a site with a plant meter and two towers, and bills it at the example tariff with grace.
+// Builds a site with a plant meter and two towers, and bills it at the example tariff with 3 days
+// of grace and a tolerance of 2%.
 import json
 import time { Date }
 import waterbill { Bill, Meter, Period, Reading, Reset, Site, Tariff, Volume }
@@ -7,7 +8,11 @@ import ./outfall { tds_sample }
 const example_tariff: Str = embed "../examples/tariff.json"
 
 pub fn lenient_tariff() -> Tariff {
-  Tariff { ..json.decode<Tariff>(example_tariff), reading_grace_days: 3 }
+  Tariff {
+    ..json.decode<Tariff>(example_tariff),
+    reading_grace_days: 3,
+    meter_tolerance_percent: 2,
+  }
 }
 
 pub fn bill_for(site: Site) -> Bill { waterbill.calculate(site, lenient_tariff()) }

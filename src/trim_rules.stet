@@ -1,0 +1,58 @@
+// How meters that disagree a little are trimmed. None of this runs: it's what trims.stet is proved
+// against. Volumes are in thousandths of a unit.
+import ./meter_rules { is_read, metered, outermost_read }
+import ./meters { Meter }
+import ./reading_rules { advance }
+import ./readings { Evidence }
+
+pub spec data Ratio { numerator: Int, denominator: Int }
+
+pub spec fn whole() -> Ratio { Ratio { numerator: 1, denominator: 1 } }
+
+// Takes a read meter and its volume after any trim, and says what the nearest read meters inside it
+// are multiplied by.
+pub spec fn ratio_inside(meter: Meter, volume: Int, evidence: Evidence) -> Ratio {
+  total = meter.submeters.sum(inner => outermost_read(inner, evidence))
+  own = metered(meter, evidence)
+  is_tolerated = (total - own) * 10_000 <= own * evidence.tolerance.units
+  if is_tolerated and total > volume {
+    Ratio { numerator: volume, denominator: total }
+  } else {
+    whole()
+  }
+}
+
+pub spec fn scaled(volume: Int, ratio: Ratio) -> Int {
+  if ratio.denominator > 0 { volume * ratio.numerator / ratio.denominator } else { 0 }
+}
+
+pub spec data Outcome { id: Text, volume: Int }
+
+// Lists the volume that each meter ends up with, with every parent before its submeters. An unread
+// meter passes its ratio on.
+pub spec fn outcomes_within(meter: Meter, ratio: Ratio, evidence: Evidence) -> [Outcome] {
+  own = metered(meter, evidence)
+  volume = if is_read(meter, evidence) { scaled(own, ratio) } else { own }
+  inside = if is_read(meter, evidence) { ratio_inside(meter, volume, evidence) } else { ratio }
+  [Outcome { id: meter.id, volume }]
+    + meter.submeters.flat_map(inner => outcomes_within(inner, inside, evidence))
+}
+
+pub spec fn outcomes_among(siblings: [Meter], ratio: Ratio, evidence: Evidence) -> [Outcome] {
+  siblings.flat_map(meter => outcomes_within(meter, ratio, evidence))
+}
+
+pub spec fn outcomes(evidence: Evidence) -> [Outcome] {
+  outcomes_among(evidence.supply_meters, whole(), evidence)
+    + outcomes_among(evidence.drain_meters, whole(), evidence)
+}
+
+// The volume of a read meter, after any trim. A site that's billed has one meter for each id.
+pub spec fn trimmed(id: Text, evidence: Evidence) -> Int {
+  opaque
+  listed = outcomes(evidence)
+  at = listed.find_where(outcome => outcome.id == id) else return untrimmed(id, evidence)
+  listed[at].volume
+}
+
+pub spec fn untrimmed(id: Text, evidence: Evidence) -> Int { advance(evidence.about(id)) }
