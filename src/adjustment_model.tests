@@ -1,0 +1,262 @@
+// Draws meters that are read on any day, reset and a little wrong, and checks their bills against
+// slow models that follow the words of NOTES.md. Volumes are in liters, and are small so that they
+// often tie.
+import json
+import ./bill
+import ./fixtures { city_tariff, day, meter, reading, readings_of }
+import ./meters { Flow, Meter }
+import ./quantities { Percent, Quantity }
+import ./readings { Period, Reading, Reset }
+import ./site { Site }
+import ./tariff { Tariff }
+
+type Liters = Int where 0 <= it <= 12
+type Day = Int where 1 <= it <= 12
+type Grace = Int where 0 <= it <= 3
+
+// What happens at a meter on one day, in this order. A slip is added to the register's real figure.
+data Visit { liters: Liters, new_register: Liters?, is_read: Bool, slip: Slip }
+type Slip = nothing | nothing_again | listed_twice | low_reading | low_from
+
+// One drain meter's readings and resets, with the water that has really passed it by each day.
+data Diary { readings: List<Reading>, resets: List<Reset>, passed: List<Int> }
+
+// The first visit is on July 1.
+fn diary_of(visits: [Visit; 12], has_slips: Bool) -> Diary {
+  var diary = Diary { readings: [], resets: [], passed: [0] }, register = 0
+  for at, visit in visits {
+    slip = if has_slips { visit.slip } else { :nothing }
+    copies = if slip == :listed_twice { 2 } else { 1 }
+    register += visit.liters
+    diary.passed.push(diary.passed[at] + visit.liters)
+    if visit.new_register is some(first) {
+      last = if slip == :low_from { register / 2 } else { register }
+      reset = Reset {
+        meter: "m",
+        date: day(at + 1),
+        from: Quantity.units(last),
+        to: Quantity.units(first),
+      }
+
+      for _ in 0..copies { diary.resets.insert(0, reset) }
+      register = first
+    }
+
+    if not visit.is_read { continue }
+    shown = if slip == :low_reading { register / 2 } else { register }
+    for _ in 0..copies {
+      diary.readings.insert(0, reading("m", at + 1, Quantity.units(shown)))
+    }
+  }
+
+  diary
+}
+
+fn Diary.row(self, start: Int, end: Int, grace: Grace) -> Flow {
+  site = Site {
+    name: "Model",
+    period: Period { start: day(start), end: day(end) },
+    supply_meters: [meter("main")],
+    drain_meters: [meter("m")],
+    readings: @readings + [reading("main", start, 0), reading("main", end, 0)],
+    resets: @resets,
+  }
+
+  bill.calculate(site, Tariff {
+    ..city_tariff(),
+    reading_grace_days: grace,
+  }).water_balance.drains[0]
+}
+
+fn Diary.register_on(self, number: Int) -> Int? {
+  @readings.first_where(each => each.date.day == number)?.register.units
+}
+
+fn Diary.day_used(self, due: Int, grace: Grace) -> Int? {
+  for away in 0..=grace {
+    for number in [due - away, due + away] {
+      if @register_on(number) is not none { return number }
+    }
+  }
+
+  none
+}
+
+// Follows the register day by day. Returns the volume, or else the day on which it ran backward.
+fn Diary.follow(self, opened: Int, closed: Int) -> (Int?, Int?) {
+  var last = @register_on(opened) else panic("it was read then")
+  var liters = 0
+  for number in opened + 1..=closed {
+    if @resets.first_where(each => each.date.day == number) is some(reset) {
+      if reset.from.units < last { return (none, number) }
+      liters += reset.from.units - last
+      last = reset.to.units
+    }
+
+    register = @register_on(number) else continue
+    if register < last { return (none, number) }
+    liters += register - last
+    last = register
+  }
+
+  (liters, none)
+}
+
+test "a meter shows what following its register day by day gives" (
+  visits: [Visit; 12],
+  first: Day,
+  second: Day,
+  grace: Grace,
+  has_slips: Bool,
+) {
+  (start, end) = (min(first, second), max(first, second) + 1)
+  diary = diary_of(visits, has_slips)
+  row = diary.row(start, end, grace)
+  if diary.day_used(start, grace) is some(opened)
+      and diary.day_used(end, grace) is some(closed)
+      and opened != closed {
+    (liters, backward_on) = diary.follow(opened, closed)
+    expect row.metered?.units == liters
+    if not has_slips { expect liters == diary.passed[closed] - diary.passed[opened] }
+    if backward_on is some(number) {
+      expect row.fault is some(:unread(defect))
+        and defect.text() == "has run backward on {day(number)}"
+    } else {
+      expect (row.opening_stand_in else day(start), row.closing_stand_in else day(end))
+        == (day(opened), day(closed))
+      expect row.reset_dates == day(opened + 1)
+        .through(day(closed))
+        .filter(date => diary.resets.any(each => each.date == date))
+    }
+  } else {
+    expect row.fault is some(:unread(defect)) and defect.kind == :missing
+  }
+}
+
+test "two adjoining periods add up to the one that covers both" (
+  visits: [Visit; 12],
+  days: [Day; 3],
+  grace: Grace,
+  has_slips: Bool,
+) {
+  sorted = days.sorted()
+  (start, middle, end) = (sorted[0], sorted[1] + 1, sorted[2] + 2)
+  diary = diary_of(visits, has_slips)
+  earlier = diary.row(start, middle, grace).metered else return
+  later = diary.row(middle, end, grace).metered else return
+  expect diary.row(start, end, grace).metered == earlier + later
+}
+
+type Tower = a | b
+type Error = Int where -3 <= it <= 3
+
+// A meter, and the water that really passes through it and through none of its submeters. `parent`
+// picks one of the pipes before it, or none. It's unread if it has no `error`.
+data Pipe { parent: u8, tower: Tower?, liters: Liters, error: Error? }
+
+fn parent_of(pipes: [Pipe], at: Int) -> Int? {
+  steps_back = Int(pipes[at].parent) % (at + 1)
+  if steps_back == 0 { none } else { at - steps_back }
+}
+
+fn positions(pipes: [Pipe]) -> List<Int> { List.filled_by(pipes.size, at => at) }
+
+fn children(pipes: [Pipe], parent: Int?) -> List<Int> {
+  positions(pipes).filter(at => parent_of(pipes, at) == parent)
+}
+
+fn passed(pipes: [Pipe], at: Int) -> Int {
+  pipes[at].liters + children(pipes, at).sum(child => passed(pipes, child))
+}
+
+// The utility's meters are always read.
+fn untrimmed(pipes: [Pipe], is_supply: Bool) -> List<Int?> {
+  positions(pipes).map(at => {
+    is_utility = is_supply and parent_of(pipes, at) is none
+    error = if is_utility { pipes[at].error else 0 } else { try pipes[at].error }
+    max(passed(pipes, at) + error, 0)
+  })
+}
+
+fn nearest_read_outside(pipes: [Pipe], shown: [Int?], at: Int) -> Int? {
+  parent = try parent_of(pipes, at)
+  if shown[parent] is none { nearest_read_outside(pipes, shown, parent) } else { parent }
+}
+
+// Parents come before their submeters, so this works from the outside in.
+fn trimmed(pipes: [Pipe], shown: [Int?], tolerance: Percent) -> List<Int?> {
+  var volumes = copy shown
+  for at in positions(pipes) {
+    own = shown[at] else continue
+    room = volumes[at] else panic("a meter that's read stays read")
+    inner = positions(pipes).filter(each => nearest_read_outside(pipes, shown, each) == at)
+    total = inner.filter_map(each => shown[each]).sum()
+    if total * 10_000 > own * (10_000 + tolerance.units) or total <= room { continue }
+    for each in inner {
+      volumes[each] = shown[each].map(liters => liters * room / total)
+    }
+  }
+
+  volumes
+}
+
+fn meters_inside(prefix: Str, pipes: [Pipe], parent: Int?) -> List<Meter> {
+  children(pipes, parent).map(at => Meter {
+    id: "{prefix}{at}",
+    tower: pipes[at].tower.map(tower => Text(tower.name)),
+    submeters: meters_inside(prefix, pipes, at),
+  })
+}
+
+fn readings_for(prefix: Str, volumes: [Int?]) -> List<Reading> {
+  var found = List<Reading>()
+  for at, volume in volumes {
+    if volume is some(liters) {
+      found.append(readings_of([("{prefix}{at}", Quantity.units(liters))]))
+    }
+  }
+
+  found
+}
+
+// The same pipes are laid twice, as the supply and as the drains.
+fn site_showing(pipes: [Pipe], supply: [Int?], drains: [Int?]) -> Site {
+  Site {
+    name: "Model",
+    period: fixtures.july(),
+    towers: ["a", "b"],
+    supply_meters: meters_inside("in", pipes, none),
+    drain_meters: meters_inside("out", pipes, none),
+    readings: readings_for("in", supply) + readings_for("out", drains),
+    samples: [fixtures.sample("a", 9, "TDS", 900_000)],
+  }
+}
+
+fn with_trim_as_metered(row: Flow) -> Flow {
+  Flow { ..row, metered: row.trimmed_to else row.metered, trimmed_to: none }
+}
+
+test "a bill with trims is the bill for readings that were trimmed by hand" (
+  first: Pipe,
+  rest: List<Pipe>,
+  tolerance: Percent,
+) {
+  pipes = [first] + rest
+  (supply, drains) = (untrimmed(pipes, true), untrimmed(pipes, false))
+  site = site_showing(pipes, supply, drains)
+  actual = bill.calculate(site, Tariff { ..city_tariff(), meter_tolerance_percent: tolerance })
+  doctored =
+    site_showing(pipes, trimmed(pipes, supply, tolerance), trimmed(pipes, drains, tolerance))
+  expected = bill.calculate(doctored, city_tariff())
+
+  (water, due) = (actual.water_balance, expected.water_balance)
+  rows = water.supply + water.drains
+  expect rows.map(with_trim_as_metered) == due.supply + due.drains
+  expect json.encode(water.towers) == json.encode(due.towers)
+  expect (water.unexplained_drainage, actual.total) == (due.unexplained_drainage, expected.total)
+
+  strict = bill.calculate(site, city_tariff()).water_balance
+  expect rows.map(row => row.metered) == (strict.supply + strict.drains).map(row => row.metered)
+  expect rows.all(row => row.trimmed_to is none or row.trimmed_to?.units != row.metered?.units)
+  expect water.supply.sum(row => row.counted) <= strict.supplied
+}
