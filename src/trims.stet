@@ -19,8 +19,13 @@ pub fn Trims.new(site: Site, tariff: Tariff, logbook: Logbook) -> Trims {
 
   tolerance = tariff.meter_tolerance_percent
   var volumes = Map<Text, Volume>()
-  trim_among(site.supply_meters, none, tolerance, logbook, edit volumes)
-  trim_among(site.drain_meters, none, tolerance, logbook, edit volumes)
+
+  // With no tolerance nothing is trimmed, so the readings needn't be gone through for it.
+  if tolerance > 0 {
+    trim_among(site.supply_meters, none, tolerance, logbook, edit volumes)
+    trim_among(site.drain_meters, none, tolerance, logbook, edit volumes)
+  }
+
   Trims { volumes, evidence: logbook.evidence }
 }
 

@@ -29,7 +29,7 @@ sample() {
 # come to 2,000,000.00.
 expect_total() {
   cat > tariff.json <<JSON
-{"name": "T", "units": "m3", "sewer_rate": 1, "fallback_credit_percent": 0,
+{"name": "T", "units": "m3", "sewer_rate": 1, "fallback_credit_percent": 0 ${leniency-},
  "fixed_charges": [{"name": "f", "amount": 0} ${charges-}],
  "water_blocks": [{"above": 0, "rate": 1} ${blocks-}],
  "strength_limits": [{"substance": "s", "mg_per_l": 0, "rate": 1} ${limits-}]}
@@ -40,7 +40,8 @@ JSON
  "supply_meters": [{"id": "main", "submeters": [{"id": "in", "tower": "t"} ${inlets-}]}],
  "drain_meters": [{"id": "out", "tower": "t"} ${outlets-}],
  "readings": [$(read_as main 1000000), $(read_as in 1000), $(read_as out 1000) ${readings-}],
- "samples": [$(sample t s 0) ${samples-}]}
+ "samples": [$(sample t s 0) ${samples-}],
+ "resets": [{"meter": "in", "date": "2020-01-01", "from": 1, "to": 0} ${resets-}]}
 JSON
   timeout 20 "$PROGRAM" tariff.json site.json > bill.txt || { echo "$1: exit code $?"; exit 1; }
   grep -q "^Total  *$2\$" bill.txt || { echo "$1: $(grep '^Total' bill.txt)"; exit 1; }
@@ -87,4 +88,20 @@ JSON
   charges=$(many '{"name":"f#","amount":1}')
   blocks=$(many '{"above":#,"rate":2}')
   expect_total "fixed charges and blocks" 3,099,999.00
+)
+
+# Each meter is read a day early and a day late, rolls over, and is trimmed from 10 to 9.99.
+(
+  leniency=',"reading_grace_days":1,"meter_tolerance_percent":2'
+  inlets=$(many '{"id":"in#","tower":"t"}')
+  opening='{"meter":"in#","date":"2026-06-30","register":95}'
+  readings=$(many "$opening"',{"meter":"in#","date":"2026-08-02","register":5}')
+  resets=$(many '{"meter":"in#","date":"2026-07-15","from":100,"to":0}')
+  expect_total "meters with stand-ins, resets and trims" 1,001,001.00
+)
+
+# The resets all differ, so the intake is unread.
+(
+  resets=$(many '{"meter":"in","date":"2026-07-15","from":#,"to":0}')
+  expect_total "one meter's resets" 2,000,000.00
 )
