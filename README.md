@@ -25,20 +25,50 @@ the input, 2 for a wrong argument or an unreadable file, and 3 if the output was
 | `sewer_rate` | Charged on all the water supplied, less the credits. |
 | `fallback_credit_percent` | The share of its intake credited to a tower with missing or contradictory readings. |
 | `strength_limits` | Optional. Each has a `substance`, its limit in `mg_per_l`, and a `rate` for each kg or lb of excess. |
+| `reading_grace_days` | Optional, from 0 to 10. How far from the period's first or last date a meter may be read. The utility's own meters get no grace. |
+| `meter_tolerance_percent` | Optional, from 0 to 100. How much more than a meter those inside it may show, and be trimmed to fit. |
 
 **The site** ([example](examples/site.json))
 
 | Field | Meaning |
 |-|-|
-| `name`, `period` | The period has a `start` and an `end`. Each meter needs a reading on both dates. |
+| `name`, `period` | The period has a `start` and an `end`. Each meter needs a reading on both dates, or within its grace. |
 | `towers` | The towers' ids. |
 | `supply_meters` | The utility's meters. A meter has an `id`, and may have `submeters` and a `tower`. The water that passes through it, and through none of its submeters, belongs to that tower. |
 | `drain_meters` | Meters of the same form, on the towers' drains. Here a parent is downstream of its submeters. |
 | `readings` | Each has a `meter`, a `date` and the cumulative `register`. |
+| `resets` | Optional. Each has a `meter`, a `date`, the old register's last figure `from`, and the new one's first `to`. |
 | `samples` | Each has a `tower`, a `date`, a `substance` and `mg_per_l`. |
 
 Numbers are exact, with up to 3 decimal places for volumes, 4 for concentrations, 6 for rates and 2
 for money and percentages. [NOTES.md](NOTES.md) has the finer rules.
+
+**Meters as they're really read.** In [examples/as-read](examples/as-read), the tariff has
+
+    "reading_grace_days": 3,
+    "meter_tolerance_percent": 2,
+
+and the site's plant meter shows 4,790 where its two intakes show 4,800. One of those reads 98,500 on
+June 29 and 1,500 on August 3, having rolled over:
+
+    "resets": [{"meter": "in-A", "date": "2026-08-02", "from": 100000, "to": 0}]
+
+Both towers keep their measured credit, and the notes on [the bill](examples/as-read/bill.txt) begin:
+
+    Note: meter in-A was read on 2026-06-29 in place of 2026-07-01.
+    Note: meter in-A was read on 2026-08-03 in place of 2026-08-01.
+    Note: meter in-A was reset on 2026-08-02.
+    Note: meter in-A is trimmed to 2,993.750 kgal.
+    Note: meter in-B is trimmed to 1,796.250 kgal.
+
+The same facts are in each read meter's row of `water_balance.supply` or `water_balance.drains`, in
+the `Bill` and in its JSON. A bill that was saved without these fields is read as having none.
+
+| Field | Meaning |
+|-|-|
+| `opening_stand_in`, `closing_stand_in` | The date of the reading that stands in, if one does. |
+| `reset_dates` | The date of each reset that applies, in order. |
+| `trimmed_to` | The volume that the bill uses, if a trim changed it. `metered` is always untrimmed. |
 
 A tower whose drain meters are in doubt is surcharged on the intake that it isn't credited with, up
 to a *ceiling*: the water that its own drain meters, or those downstream, leave room for. The readings

@@ -23,6 +23,9 @@ examples=$(dirname "$0")/../examples
 expect_exit 0 "$PROGRAM" "$examples/tariff.json" "$examples/site.json"
 diff "$examples/bill.txt" out
 
+expect_exit 0 "$PROGRAM" "$examples/as-read/tariff.json" "$examples/as-read/site.json"
+diff "$examples/as-read/bill.txt" out
+
 expect_exit 0 "$PROGRAM" --json "$examples/tariff.json" "$examples/site.json"
 expect_text out '"total": 39618.00'
 
