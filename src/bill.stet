@@ -8,6 +8,7 @@ import ./readings { Period }
 import ./site { Site }
 import ./strength { Strength }
 import ./tariff { Tariff, Units }
+import ./trim_rules { follows_trim_rule }
 import ./water { WaterBalance }
 
 pub type Bill {
@@ -45,6 +46,7 @@ pub fn calculate(site: Site, tariff: Tariff) -> Bill {
       and result.units == tariff.units
   }
 
+  claim if succeeds { follows_trim_rule(site.evidence(tariff)) }
   claim if succeeds { result.water_balance.follows_readings(site, tariff) }
   claim if succeeds {
     result.water_balance.follows_credit_rules(site.towers, tariff.fallback_credit_percent)

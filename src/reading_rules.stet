@@ -29,6 +29,7 @@ spec fn is_measurement_of(measurement: Measurement, history: History) -> Bool {
 
 // The date of each reset that applies is listed once, in order.
 pub spec fn are_reset_dates(dates: [Date], history: History) -> Bool {
+  opaque
   span_of(history) is some(span)
     and (every at in 1..dates.size { dates[at - 1] < dates[at] })
     and every date: Date {
@@ -60,7 +61,7 @@ pub spec fn stand_in(history: History, due: Date) -> Date? {
 }
 
 // From the meter's opening date to its closing one, if it has both and they differ.
-spec fn span_of(history: History) -> Period? {
+pub spec fn span_of(history: History) -> Period? {
   start = try nearest_date(history.readings, history.period.start, history.grace_days)
   end = try nearest_date(history.readings, history.period.end, history.grace_days)
   if start < end { Period { start, end } } else { none }
@@ -70,7 +71,11 @@ spec fn span_of(history: History) -> Period? {
 // other agree.
 pub spec fn is_sound(history: History) -> Bool {
   span = span_of(history) else return false
-  entries = entries_in(history, span)
+  all_agree(entries_in(history.readings, history.resets, span))
+}
+
+pub spec fn all_agree(entries: [Entry]) -> Bool {
+  opaque
   every a in entries {
     every b in entries { agree(a, b, entries) }
   }
@@ -81,19 +86,26 @@ pub spec fn advance(history: History) -> Int {
   span = span_of(history) else return 0
   register_on(history.readings, span.end)
     - register_on(history.readings, span.start)
-    + distinct(history.resets)
-      .sum(reset => if applies(reset, span) { reset.from.units - reset.to.units } else { 0 })
+    + carried_in(history.resets, span)
+}
+
+// A repeated reset counts once.
+pub spec fn carried_in(resets: [Reset], span: Period) -> Int {
+  opaque
+  distinct(resets)
+    .sum(reset => if applies(reset, span) { reset.from.units - reset.to.units } else { 0 })
 }
 
 pub spec fn distinct(resets: [Reset]) -> [Reset] {
   claim every reset: Reset { result.has(reset) == resets.has(reset) }
+  claim result.all_distinct(reset => reset)
 
   last = resets.last() else return []
   rest = resets[..resets.size - 1]
   if rest.has(last) { distinct(rest) } else { distinct(rest) + [last] }
 }
 
-spec fn register_on(readings: [Reading], date: Date) -> Int {
+pub spec fn register_on(readings: [Reading], date: Date) -> Int {
   if readings.find_where(reading => reading.date == date) is some(at) {
     readings[at].register.units
   } else {
@@ -109,18 +121,19 @@ spec fn is_within(reading: Reading, period: Period) -> Bool {
   period.start <= reading.date <= period.end
 }
 
-spec fn applies(reset: Reset, span: Period) -> Bool { span.start < reset.date <= span.end }
+pub spec fn applies(reset: Reset, span: Period) -> Bool { span.start < reset.date <= span.end }
 
-spec fn entries_in(history: History, span: Period) -> [Entry] {
-  resets = history.resets.filter(reset => applies(reset, span))
-  readings = history.readings.filter(reading => is_within(reading, span))
-  resets.map(each => Entry {
+pub spec fn entries_in(readings: [Reading], resets: [Reset], span: Period) -> [Entry] {
+  opaque
+  applied = resets.filter(reset => applies(reset, span))
+  within = readings.filter(reading => is_within(reading, span))
+  applied.map(each => Entry {
     date: each.date,
     is_reading: false,
     before: each.from,
     after: each.to,
   })
-    + readings.map(each => Entry {
+    + within.map(each => Entry {
       date: each.date,
       is_reading: true,
       before: each.register,
@@ -150,10 +163,7 @@ spec fn runs_backward(earlier: Entry, later: Entry, entries: [Entry]) -> Bool {
 
 pub spec fn is_in(defect: Defect, history: History) -> Bool {
   if span_of(history) is some(span) {
-    entries = entries_in(history, span)
-    any a in entries {
-      any b in entries { is_between(defect, a, b, entries) }
-    }
+    is_among(defect, entries_in(history.readings, history.resets, span))
   } else {
     defect.kind == :missing
       and (defect.date == history.period.start or defect.date == history.period.end)
@@ -161,7 +171,14 @@ pub spec fn is_in(defect: Defect, history: History) -> Bool {
   }
 }
 
-pub spec fn is_between(defect: Defect, earlier: Entry, later: Entry, entries: [Entry]) -> Bool {
+pub spec fn is_among(defect: Defect, entries: [Entry]) -> Bool {
+  opaque
+  any a in entries {
+    any b in entries { is_between(defect, a, b, entries) }
+  }
+}
+
+spec fn is_between(defect: Defect, earlier: Entry, later: Entry, entries: [Entry]) -> Bool {
   later.date == defect.date and match defect.kind {
     :missing => false
     :conflicting => conflict(earlier, later)

@@ -1,10 +1,13 @@
 // Turns one meter's register readings into the volume that it passed in a billing period.
+part proofs/readings
+
 import json { Json }
 import time { Date, days_between }
 import ./meters { Meter }
 import ./quantities { Percent, Quantity, TooLarge, Volume }
 import ./reading_rules {
-  History, agree, distinct, follows_from, is_between, is_before, nearest_date,
+  History, advance, agree, all_agree, applies, are_reset_dates, carried_in, distinct, entries_in,
+  follows_from, is_among, is_before, is_sound, nearest_date, register_on, span_of,
 }
 import ./site { Site }
 import ./tariff { GraceDays, Tariff }
@@ -21,6 +24,7 @@ pub data Reset { meter: Text, date: Date, from: Volume, to: Volume }
 
 // A reading or a reset, with what the register showed just before it and just after.
 pub data Entry { date: Date, is_reading: Bool, before: Volume, after: Volume }
+  where not is_reading or before == after
 
 // Why a meter's readings don't give a volume, and the date to look at.
 pub data Defect is Json { kind: DefectKind, date: Date }
@@ -125,6 +129,7 @@ pub fn Logbook.usage_of(self, meter: Str) -> Usage {
 // Takes the readings and resets of one meter, in any order. Those before the opening one or after
 // the closing one are ignored.
 pub fn usage(readings: [Reading], resets: [Reset], period: Period, grace_days: GraceDays) -> Usage {
+  proved require are_of_one_meter(resets)
   claim if succeeds {
     follows_from(result, History { readings, resets, period, grace_days })
   }
@@ -139,18 +144,27 @@ pub fn usage(readings: [Reading], resets: [Reset], period: Period, grace_days: G
 
   span = Period { start: opening.date, end: closing.date }
   applied = without_repeats(resets).filter(reset => span.has_reset(reset))
-  var log = applied.map(reset => reset.entry())
-    + readings.filter(reading => span.has_reading(reading)).map(reading => reading.entry())
-  log.sort_by(entry => (entry.date, entry.is_reading))
+  log = log_of(readings, applied, span)
+  proof applied_resets_stand_for_all(resets, span, applied)
+  proof same_resets_give_same_entries(readings, applied, resets, span)
+  proof same_entries_agree(log, entries_in(readings, resets, span))
   if first_contradiction(log) is some(defect) { return :unread(defect) }
 
-  carried_over = applied.sum(reset => i128(reset.from.units) - reset.to.units)
-  units = carried_over + closing.register.units - opening.register.units
+  spec history = History { readings, resets, period, grace_days }
+  prove span_of(history) == span and is_sound(history)
+  proof sound_dates_have_one_figure(history, span, opening)
+  proof sound_dates_have_one_figure(history, span, closing)
+  proof sound_resets_have_their_own_dates(history, span, applied)
+
+  units = carried_over(applied) + closing.register.units - opening.register.units
+  prove units == advance(history)
+  reset_dates = dates_of(applied)
+  proof dates_are_due(reset_dates, applied, history, span)
   :measured(Measurement {
     volume: Quantity.units(Int.of(units) else fail TooLarge {}),
     opening_stand_in: if span.start == period.start { none } else { span.start },
     closing_stand_in: if span.end == period.end { none } else { span.end },
-    reset_dates: applied.map(reset => reset.date).sorted(),
+    reset_dates,
   })
 }
 
@@ -168,7 +182,48 @@ fn nearest(readings: [Reading], due: Date, grace_days: GraceDays) -> read Readin
 fn without_repeats(resets: [Reset]) -> List<Reset> {
   claim result == distinct(resets)
 
-  Set.of(resets).keys()
+  var seen = Set<Reset>(), kept = List<Reset>()
+  for at, reset in resets {
+    invariant kept == distinct(resets[..at])
+    invariant every other: Reset { seen.has(other) == resets[..at].has(other) }
+
+    if not seen.has(reset) { kept.push(reset) }
+    seen.add(reset)
+  }
+
+  kept
+}
+
+// The water that the old registers counted and the new ones don't show, in thousandths of a unit.
+fn carried_over(resets: [Reset]) -> i128 {
+  claim result == resets.sum(reset => reset.from.units - reset.to.units)
+
+  resets.sum(reset => i128(reset.from.units) - reset.to.units)
+}
+
+fn dates_of(resets: [Reset]) -> List<Date> {
+  proved require resets.all_distinct(reset => reset.date)
+  claim every at in 1..result.size { result[at - 1] < result[at] }
+  claim every date: Date {
+    result.has(date) == any reset in resets { reset.date == date }
+  }
+
+  resets.map(reset => reset.date).sorted()
+}
+
+// Lists the resets that apply and the span's readings, in the order in which they happened.
+fn log_of(readings: [Reading], applied: [Reset], span: Period) -> List<Entry> {
+  proved require every reset in applied { applies(reset, span) }
+  claim is_in_order(result)
+  claim every entry: Entry {
+    result.has(entry) == entries_in(readings, applied, span).has(entry)
+  }
+
+  var log = applied.map(reset => reset.entry())
+    + readings.filter(reading => span.has_reading(reading)).map(reading => reading.entry())
+  prove log == entries_in(readings, applied, span)
+  log.sort_by(entry => (entry.date, entry.is_reading))
+  log
 }
 
 fn Reading.entry(self) -> Entry {
@@ -184,23 +239,10 @@ fn Entry.coincides_with(self, other: Entry) -> Bool {
   @date == other.date and @is_reading == other.is_reading
 }
 
-// Takes entries in order of date, with each date's resets before its readings.
 fn first_contradiction(log: [Entry]) -> Defect? {
-  proved require every later in 0..log.size {
-    every earlier in 0..later { not is_before(log[later], log[earlier]) }
-  }
-
-  claim if result is none {
-    every a in log {
-      every b in log { agree(a, b, log) }
-    }
-  }
-
-  claim if result is some(defect) {
-    any a in log {
-      any b in log { is_between(defect, a, b, log) }
-    }
-  }
+  proved require is_in_order(log)
+  claim (result is none) == all_agree(log)
+  claim if result is some(defect) { is_among(defect, log) }
 
   for at in 1..log.size {
     invariant every a in log.first_items(at) {

@@ -140,11 +140,11 @@ pub spec fn Site.is_valid(self) -> Bool {
     and (every sample in @samples { @towers.has(sample.tower) })
 }
 
-spec fn has_id(meters: [Meter], id: Text) -> Bool {
+pub spec fn has_id(meters: [Meter], id: Text) -> Bool {
   any meter in meters { meter.id == id }
 }
 
-spec fn have_distinct_ids(meters: [Meter]) -> Bool {
+pub spec fn have_distinct_ids(meters: [Meter]) -> Bool {
   every later in 0..meters.size {
     every earlier in 0..later { meters[earlier].id != meters[later].id }
   }

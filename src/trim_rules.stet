@@ -9,6 +9,21 @@ pub spec data Ratio { numerator: Int, denominator: Int }
 
 pub spec fn whole() -> Ratio { Ratio { numerator: 1, denominator: 1 } }
 
+// The meters that have no read meter outside them keep their volumes, and the rest follow.
+pub spec fn follows_trim_rule(evidence: Evidence) -> Bool {
+  (every meter in evidence.supply_meters { is_trimmed_by(meter, whole(), evidence) })
+    and every meter in evidence.drain_meters { is_trimmed_by(meter, whole(), evidence) }
+}
+
+// An unread meter passes the ratio on to those inside it.
+pub spec fn is_trimmed_by(meter: Meter, ratio: Ratio, evidence: Evidence) -> Bool {
+  own = metered(meter, evidence)
+  volume = trimmed(meter.id, evidence)
+  inside = if is_read(meter, evidence) { ratio_inside(meter, volume, evidence) } else { ratio }
+  volume == (if is_read(meter, evidence) { scaled(own, ratio) } else { own })
+    and every inner in meter.submeters { is_trimmed_by(inner, inside, evidence) }
+}
+
 // Takes a read meter and its volume after any trim, and says what the nearest read meters inside it
 // are multiplied by.
 pub spec fn ratio_inside(meter: Meter, volume: Int, evidence: Evidence) -> Ratio {
@@ -28,8 +43,7 @@ pub spec fn scaled(volume: Int, ratio: Ratio) -> Int {
 
 pub spec data Outcome { id: Text, volume: Int }
 
-// Lists the volume that each meter ends up with, with every parent before its submeters. An unread
-// meter passes its ratio on.
+// Lists the volume that each meter ends up with, with every parent before its submeters.
 pub spec fn outcomes_within(meter: Meter, ratio: Ratio, evidence: Evidence) -> [Outcome] {
   own = metered(meter, evidence)
   volume = if is_read(meter, evidence) { scaled(own, ratio) } else { own }

@@ -9,6 +9,7 @@ import ./readings { Logbook }
 import ./site { Site, SiteError, are_distinct }
 import ./tariff { Tariff }
 import ./towers { Side, TowerBalance, water_of }
+import ./trim_rules { follows_trim_rule }
 import ./trims { Trims }
 
 pub type WaterBalance {
@@ -41,6 +42,7 @@ pub fn balance(site: Site, tariff: Tariff) -> WaterBalance {
     result.follows_credit_rules(site.towers, tariff.fallback_credit_percent)
   }
 
+  claim if succeeds { follows_trim_rule(site.evidence(tariff)) }
   claim if succeeds { result.follows_readings(site, tariff) }
   claim if succeeds { result.follows_discharge_rule(site, tariff) }
   claim if succeeds { result.has_due_warnings(site, tariff) }
@@ -49,6 +51,12 @@ pub fn balance(site: Site, tariff: Tariff) -> WaterBalance {
   logbook = Logbook(site, tariff)
   supplied = total_supplied(site.supply_meters, logbook)
   trims = Trims(site, tariff, logbook)
+  prove every meter in site.supply_meters {
+    meter_rules.shown(meter, logbook.evidence) == metered(meter, logbook.evidence)
+  }
+
+  prove supplied.units
+    == site.supply_meters.sum(meter => meter_rules.shown(meter, logbook.evidence))
   supply = trace(site.supply_meters, logbook, trims)
   drains = trace(site.drain_meters, logbook, trims)
   headroom = headroom_by_tower(site.drain_meters, logbook, trims)
@@ -132,7 +140,13 @@ fn total_supplied(utility_meters: [Meter], logbook: Logbook) -> Volume {
     result.units == utility_meters.sum(meter => metered(meter, logbook.evidence))
   }
 
-  total_volume(utility_meters.map(meter => utility_volume(meter, logbook)))
+  claim if (every meter in utility_meters { is_read(meter, logbook.evidence) }) {
+    succeeds or fails TooLarge
+  }
+
+  var volumes = List<Volume>()
+  for meter in utility_meters { volumes.push(utility_volume(meter, logbook)) }
+  total_volume(volumes)
 }
 
 fn utility_volume(meter: Meter, logbook: Logbook) -> Volume {
