@@ -8,7 +8,7 @@ import ./readings { Period }
 import ./site { Site }
 import ./strength { Strength }
 import ./tariff { Tariff, Units }
-import ./trim_rules { follows_trim_rule }
+import ./trim_rules { follows_trim_rule, trimmed, untrimmed }
 import ./water { WaterBalance }
 
 pub type Bill {
@@ -47,6 +47,12 @@ pub fn calculate(site: Site, tariff: Tariff) -> Bill {
   }
 
   claim if succeeds { follows_trim_rule(site.evidence(tariff)) }
+  claim if succeeds {
+    every id: Text {
+      trimmed(id, site.evidence(tariff)) <= untrimmed(id, site.evidence(tariff))
+    }
+  }
+
   claim if succeeds { result.water_balance.follows_readings(site, tariff) }
   claim if succeeds {
     result.water_balance.follows_credit_rules(site.towers, tariff.fallback_credit_percent)

@@ -9,7 +9,7 @@ import ./readings { Logbook }
 import ./site { Site, SiteError, are_distinct }
 import ./tariff { Tariff }
 import ./towers { Side, TowerBalance, water_of }
-import ./trim_rules { follows_trim_rule }
+import ./trim_rules { follows_trim_rule, trimmed, untrimmed }
 import ./trims { Trims }
 
 pub type WaterBalance {
@@ -43,6 +43,12 @@ pub fn balance(site: Site, tariff: Tariff) -> WaterBalance {
   }
 
   claim if succeeds { follows_trim_rule(site.evidence(tariff)) }
+  claim if succeeds {
+    every id: Text {
+      trimmed(id, site.evidence(tariff)) <= untrimmed(id, site.evidence(tariff))
+    }
+  }
+
   claim if succeeds { result.follows_readings(site, tariff) }
   claim if succeeds { result.follows_discharge_rule(site, tariff) }
   claim if succeeds { result.has_due_warnings(site, tariff) }

@@ -89,7 +89,7 @@ proof fn dates_are_due(dates: [Date], applied: [Reset], history: History, span: 
   claim are_reset_dates(dates, history)
 }
 
-proof fn entries_are_listed(readings: [Reading], resets: [Reset], span: Period) {
+pub proof fn entries_are_listed(readings: [Reading], resets: [Reset], span: Period) {
   claim every entry: Entry {
     entries_in(readings, resets, span).has(entry)
       == ((any reset in resets { applies(reset, span) and entry == reset.entry() })

@@ -13,7 +13,7 @@ proof fn tree_is_listed(meter: Meter, trusted: Int, depth: Int, evidence: Eviden
   siblings_are_listed(meter.submeters, overrun, depth + 1, evidence)
 }
 
-proof fn siblings_are_listed(siblings: [Meter], overrun: Int, depth: Int, evidence: Evidence) {
+pub proof fn siblings_are_listed(siblings: [Meter], overrun: Int, depth: Int, evidence: Evidence) {
   claim are_places_of(
     places_among(siblings, overrun, depth, evidence),
     all_meters(siblings),
