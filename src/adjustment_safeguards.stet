@@ -10,7 +10,7 @@ import ./reading_rules {
   register_on, span_of, stand_in,
 }
 import ./readings { Entry, Evidence, Period, Reading }
-import ./safeguards
+import ./safeguards { adds_up, all_add_up }
 import ./site { Site }
 import ./tariff { Tariff }
 import ./trim_rules { is_trimmed_by, ratio_inside, scaled, trimmed, untrimmed, whole, Ratio }
@@ -26,6 +26,35 @@ pub proof fn no_trim_raises_a_volume(site: Site, tariff: Tariff) {
   if bill.calculate(site, tariff) returns itemized {
     rows_are_lowered(itemized.water_balance.supply, site.supply_meters, site.evidence(tariff))
     rows_are_lowered(itemized.water_balance.drains, site.drain_meters, site.evidence(tariff))
+  }
+}
+
+// If all the supply meters are read, and each agrees with its submeters to within the tolerance,
+// none of them is in doubt. The same goes for the drain meters.
+pub proof fn tolerated_readings_are_never_doubted(site: Site, tariff: Tariff) {
+  spec evidence = site.evidence(tariff)
+
+  claim if bill.calculate(site, tariff) returns itemized {
+    (if are_close(all_meters(site.supply_meters), evidence) {
+      is_faultless(itemized.water_balance.supply)
+    })
+      and (if are_close(all_meters(site.drain_meters), evidence) {
+        is_faultless(itemized.water_balance.drains)
+      })
+  }
+
+  if bill.calculate(site, tariff) returns itemized {
+    close_rows_add_up(itemized.water_balance.supply, site.supply_meters, evidence)
+    close_rows_add_up(itemized.water_balance.drains, site.drain_meters, evidence)
+    safeguards.sound_readings_are_never_doubted(site, tariff)
+  }
+}
+
+spec fn are_close(meters: [Meter], evidence: Evidence) -> Bool {
+  every meter in meters {
+    is_read(meter, evidence)
+      and meter.submeters.sum(inner => metered(inner, evidence)) * 10_000
+        <= metered(meter, evidence) * (10_000 + evidence.tolerance.units)
   }
 }
 

@@ -102,7 +102,7 @@ spec fn is_soundly_metered(tower: Text, meters: [Meter], evidence: Evidence) -> 
 }
 
 // The meter and its submeters are all read, and they show no more than it does.
-spec fn adds_up(meter: Meter, evidence: Evidence) -> Bool {
+pub spec fn adds_up(meter: Meter, evidence: Evidence) -> Bool {
   is_read(meter, evidence)
     and (every submeter in meter.submeters { is_read(submeter, evidence) })
     and own_share(meter, evidence) >= 0
@@ -158,7 +158,7 @@ pub proof fn sound_readings_are_never_doubted(site: Site, tariff: Tariff) {
   }
 }
 
-spec fn all_add_up(outermost: [Meter], evidence: Evidence) -> Bool {
+pub spec fn all_add_up(outermost: [Meter], evidence: Evidence) -> Bool {
   every meter in all_meters(outermost) { adds_up(meter, evidence) }
 }
 

@@ -75,7 +75,7 @@ proof fn submeters_are_within(root: Meter) {
   submeters_are_listed(root.submeters)
 }
 
-proof fn submeters_are_listed(siblings: [Meter]) {
+pub proof fn submeters_are_listed(siblings: [Meter]) {
   claim every meter in siblings { all_meters(siblings).has(meter) }
   claim every meter in all_meters(siblings) {
     every submeter in meter.submeters { all_meters(siblings).has(submeter) }
