@@ -111,16 +111,27 @@ end at the `Bill`.
 
 **Readings and meters**
 
-- A meter is read just if it has a reading on the period's first and last dates, and none of its
-  readings in the period conflict or run backward. Its volume is then the last less the first.
-  Otherwise it's in doubt, and the defect that's reported is really there.
+- A meter opens and closes on its nearest readings within its grace, the earlier on a tie, and the
+  utility's meters get none. It's read just if those are on different dates, and none of its readings
+  or resets from one to the other conflict or run backward. Otherwise it's in doubt, and the defect
+  that's reported is really there.
+- A read meter's untrimmed volume is its closing reading less its opening one, plus `from` less `to`
+  for each reset that applies, counting a repeated one once.
+- A meter that's read in two adjoining periods is read over both, and its untrimmed volumes add up.
+- Each meter is trimmed just as [src/trim_rules.stet](src/trim_rules.stet) says, and no trim raises a
+  volume. From here on, what a meter shows is its volume after any trim.
+- A read meter's row lists exactly its stand-ins, the resets that apply and its trim. An unread one's
+  lists none.
+- With no grace, resets or tolerance, a meter is read just if it has a reading on the period's first
+  and last dates, and none in the period disagree. It then shows the last less the first.
 - The supply is the total of the utility's meters. Each of the site's meters has one row, with its
   own id, tower and volume, and with the share and the doubt that
   [src/meter_rules.stet](src/meter_rules.stet) defines.
 - No meter counts more than it shows, less what any one meter inside it shows. An unread one counts
   nothing.
 - If all the supply meters are read, and none shows less than its submeters, none is in doubt. The
-  same goes for the drain meters.
+  same holds if, before any trim, each meter's submeters exceed it by no more than the tolerance. Both
+  go for the drain meters too.
 - The supply meters together never count more water than the supply, and they count exactly that
   much if none is in doubt. The bill charges for it once as water and once as sewage.
 
@@ -173,12 +184,14 @@ whole bring a warning, and cost no credit.
 - That the bill matches the real flows. Generated sites are checked against theirs, with sound
   readings, with lost, conflicting and backward ones, and with one meter that shows a wrong volume.
 - That the ceiling, which is defined from the outfalls up, is what the three steps in NOTES.md give.
+- That a read meter's volume is never negative, and that with resets it's the water that really
+  passed. Which defect is reported, if a meter has several.
 - That `TooLarge` is only given for a number that doesn't fit, which reason a refused site is given,
   and that a damaged site file causes no crash.
 - The factors that turn a volume and a concentration into a mass.
 - What only explains the bill: the reasons listed for a fallback, the mean that's displayed, and the
   substances that have no limit.
-- That the warnings' fields become the right notes, in the right order.
+- That the fields for stand-ins, resets, trims and warnings become the right notes, in the right order.
 - Reading the JSON, the text and the JSON that are printed, and a site with 2,000 towers.
 - That the time stays short when a list in the input has 100,000 items.
 - That another project can add the library and call it.
