@@ -45,6 +45,8 @@ pub proof fn tolerated_readings_are_never_doubted(site: Site, tariff: Tariff) {
 
   if bill.calculate(site, tariff) returns itemized {
     close_rows_add_up(itemized.water_balance.supply, site.supply_meters, evidence)
+
+    // The drains are trimmed in the same way.
     close_rows_add_up(itemized.water_balance.drains, site.drain_meters, evidence)
     safeguards.sound_readings_are_never_doubted(site, tariff)
   }
@@ -93,7 +95,6 @@ pub proof fn nothing_is_adjusted_unasked(site: Site, tariff: Tariff, meter: Mete
   }
 
   trims.no_tolerance_trims_nothing(evidence)
-  prove evidence.about(meter.id).readings == own
   plain_history_is_as_read(evidence.about(meter.id))
 }
 

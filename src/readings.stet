@@ -157,7 +157,6 @@ pub fn usage(readings: [Reading], resets: [Reset], period: Period, grace_days: G
   proof sound_resets_have_their_own_dates(history, span, applied)
 
   units = carried_over(applied) + closing.register.units - opening.register.units
-  prove units == advance(history)
   reset_dates = dates_of(applied)
   proof dates_are_due(reset_dates, applied, history, span)
   :measured(Measurement {
@@ -184,7 +183,6 @@ fn without_repeats(resets: [Reset]) -> List<Reset> {
 
   var seen = Set<Reset>(), kept = List<Reset>()
   for at, reset in resets {
-    invariant kept == distinct(resets[..at])
     invariant every other: Reset { seen.has(other) == resets[..at].has(other) }
 
     if not seen.has(reset) { kept.push(reset) }

@@ -68,10 +68,8 @@ fn trim_among(
   }
 
   for at, meter in siblings {
-    invariant are_due(volumes, evidence)
     invariant are_added(all_meters(siblings[..at]), old volumes, volumes, evidence)
 
-    prove all_meters(siblings[..at + 1]) == all_meters(siblings[..at]) + meter.with_all_submeters()
     trim_within(meter, squeeze, tolerance, logbook, edit volumes)
   }
 }

@@ -25,7 +25,6 @@ proof fn close_rows_add_up(rows: [Flow], outermost: [Meter], evidence: Evidence)
 
   if are_close(meters, evidence) {
     safeguards.siblings_are_listed(outermost, 0, 0, evidence)
-    prove every at in 0..rows.size { rows[at].metered?.units == metered(meters[at], evidence) }
     close_siblings_add_up(outermost, whole(), evidence)
   }
 }
@@ -43,9 +42,6 @@ proof fn close_siblings_add_up(siblings: [Meter], ratio: Ratio, evidence: Eviden
     prove all_meters(siblings) == all_meters(rest) + [last] + all_meters(last.submeters)
     close_siblings_add_up(rest, ratio, evidence)
     prove trimmed(last.id, evidence) == scaled(metered(last, evidence), ratio)
-    prove trimmed(last.id, evidence) * ratio.denominator
-      <= metered(last, evidence) * ratio.numerator
-    prove trimmed(last.id, evidence) >= 0
     close_tree_adds_up(last, ratio, evidence)
   }
 }
@@ -70,12 +66,6 @@ proof fn close_tree_adds_up(meter: Meter, ratio: Ratio, evidence: Evidence) {
   prove meter.submeters.sum(each => trimmed(each.id, evidence)) <= volume
 }
 
-proof fn nearest_date_was_read(own: [Reading], due: Date, grace_days: Int) {
-  claim if nearest_date(own, due, grace_days) is some(date) {
-    any reading in own { reading.date == date }
-  }
-}
-
 proof fn histories_join(first: History, second: History, both: History) {
   require first.period.end == second.period.start
   require both.period.start == first.period.start and both.period.end == second.period.end
@@ -86,8 +76,6 @@ proof fn histories_join(first: History, second: History, both: History) {
 
   if span_of(first) is some(early) and span_of(second) is some(late) {
     span = Period { start: early.start, end: late.end }
-    prove span_of(both) == span
-    nearest_date_was_read(first.readings, first.period.end, first.grace_days)
     spans_join(first, early, late, span)
     prove carried_in(first.resets, span)
       == carried_in(first.resets, early) + carried_in(first.resets, late)
@@ -131,7 +119,6 @@ proof fn entries_join(first: [Entry], second: [Entry], both: [Entry], shared: En
   prove every a in both {
     every b in both { agree(a, b, both) }
   } by {
-    prove first.has(shared) and second.has(shared)
     prove if first.has(a) { agree(a, shared, first) }
     prove if second.has(b) { agree(shared, b, second) }
     prove if first.has(a) and first.has(b) { agree(a, b, first) }
@@ -142,13 +129,6 @@ proof fn entries_join(first: [Entry], second: [Entry], both: [Entry], shared: En
 proof fn no_grace_needs_the_date(own: [Reading], due: Date) {
   claim nearest_date(own, due, 0)
     == if (any reading in own { reading.date == due }) { some(due) } else { none }
-
-  prove every reading in own {
-    (time.epoch_day(reading.date) == time.epoch_day(due)) == (reading.date == due)
-  } by {
-    time.epoch_day_round_trip(reading.date)
-    time.epoch_day_round_trip(due)
-  }
 }
 
 proof fn plain_history_is_as_read(history: History) {
@@ -181,7 +161,6 @@ proof fn plain_entries_agree(history: History) {
     }
   }
 
-  readings.entries_are_listed(own, history.resets, period)
   prove every entry in entries { entry.is_reading }
   prove every each in own {
     if period.has_reading(each) {

@@ -75,6 +75,7 @@ proof fn same_resets_give_same_entries(
     entries_in(readings, applied, span).has(entry) == entries_in(readings, resets, span).has(entry)
   }
 
+  // Each list's entries depend only on which resets apply.
   entries_are_listed(readings, applied, span)
   entries_are_listed(readings, resets, span)
 }

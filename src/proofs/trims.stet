@@ -51,7 +51,6 @@ proof fn tree_is_listed(meter: Meter, ratio: Ratio, evidence: Evidence) {
     ratio
   }
 
-  prove listed == [listed[0]] + outcomes_among(meter.submeters, inside, evidence)
   siblings_are_listed(meter.submeters, inside, evidence)
 }
 
@@ -67,7 +66,6 @@ proof fn siblings_are_listed(siblings: [Meter], ratio: Ratio, evidence: Evidence
 
   if siblings.last() is some(last) {
     rest = siblings[..siblings.size - 1]
-    prove listed == outcomes_among(rest, ratio, evidence) + outcomes_within(last, ratio, evidence)
     siblings_are_listed(rest, ratio, evidence)
     tree_is_listed(last, ratio, evidence)
   }
@@ -84,7 +82,6 @@ proof fn distinct_ids_follow_the_rule(evidence: Evidence) {
   siblings_are_listed(evidence.supply_meters, whole(), evidence)
   siblings_are_listed(evidence.drain_meters, whole(), evidence)
   prove are_outcomes_of(outcomes(evidence), meters_in(evidence))
-  prove are_found(outcomes(evidence), evidence)
 }
 
 proof fn only_meters_are_trimmed(evidence: Evidence) {
@@ -94,7 +91,6 @@ proof fn only_meters_are_trimmed(evidence: Evidence) {
 
   siblings_are_listed(evidence.supply_meters, whole(), evidence)
   siblings_are_listed(evidence.drain_meters, whole(), evidence)
-  prove are_outcomes_of(outcomes(evidence), meters_in(evidence))
 }
 
 pub proof fn no_tolerance_trims_nothing(evidence: Evidence) {
