@@ -239,8 +239,10 @@ fn with_trim_as_metered(row: Flow) -> Flow {
 test "a bill with trims is the bill for readings that were trimmed by hand" (
   first: Pipe,
   rest: List<Pipe>,
-  tolerance: Percent,
+  drawn_tolerance: Percent,
 ) {
+  // Round figures often put a total just at the limit.
+  tolerance = each(drawn_tolerance, Percent(10), Percent(25), Percent(50))
   pipes = [first] + rest
   (supply, drains) = (untrimmed(pipes, true), untrimmed(pipes, false))
   site = site_showing(pipes, supply, drains)
