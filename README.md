@@ -191,7 +191,8 @@ whole bring a warning, and cost no credit.
 - The factors that turn a volume and a concentration into a mass.
 - What only explains the bill: the reasons listed for a fallback, the mean that's displayed, and the
   substances that have no limit.
-- That the fields for stand-ins, resets, trims and warnings become the right notes, in the right order.
+- That the fields for stand-ins, resets, trims and warnings become the right notes, in the right
+  order.
 - Reading the JSON, the text and the JSON that are printed, and a site with 2,000 towers.
 - That the time stays short when a list in the input has 100,000 items.
 - That another project can add the library and call it.
