@@ -1,7 +1,10 @@
 # Notes
 
 ## Open questions about the spec
-None.
+- Does the utility grant the whole fallback minimum to a tower whose intake is less than it? The
+  ticket that added the minimum names no exception, but SPEC.md and rule 1 forbid a credit above the
+  intake, so the credit stops there. With a minimum of 500, a tower that took in 300 gets 300, and one
+  whose only intake meter is unread gets nothing. Granting more would mean giving up rules 1 and 5.
 
 ## Rules that must always hold
 1. A tower is never credited with more water than entered it, as far as its meters can tell.
@@ -19,6 +22,8 @@ None.
 11. A trim never raises a volume, and the supply meters never count more than the utility supplied.
 12. Given the same readings and resets, a meter that's read in two adjoining periods has untrimmed
     volumes that add up to its volume over both.
+13. A tariff with no fallback minimum raises no credit, and its bills have no note about one.
+14. A fallback minimum changes no measured tower's credit, and never raises a bill's total.
 
 ## Other rules
 - If one of the utility's own meters is unread, there's no bill. If its submeters show more than it
@@ -65,9 +70,12 @@ None.
   serves the same tower as it does, or none of them serves a tower.
 - A submeter doesn't inherit its parent's tower.
 - A tower with no intake meter or no drain meter gets the fallback credit.
-- The fallback is the tariff's share of the intake that was read and fits within the meters above it,
-  so a tower whose only intake meter is unread gets nothing. It may exceed what the readings would
-  have given.
+- The fallback is the tariff's share of the intake, or the tariff's minimum if that's more, but never
+  more than the intake. That's the intake that was read and fits within the meters above it, so a
+  tower whose only intake meter is unread gets nothing. It may exceed what the readings would have
+  given.
+- The minimum's note appears just if the credit is more than the rounded share. It gives the credit
+  that the tower gets, which is its intake if that's less than the minimum.
 - Where meters contradict, the fallback rests on what's left after the largest volume that a submeter
   implies. If a tower's meter shows 1,000, its submeter 10 and the meter inside that 600, it's 400.
 - A shared drain that shows too much, or a drain meter that didn't move, costs no credit.
@@ -84,7 +92,7 @@ None.
   field. A sampled substance that the tariff doesn't limit is only noted on the bill.
 - A charge is rounded to the nearest cent, with halves going up. Credits, fallback volumes and excess
   masses are rounded down.
-- Fixed charges and water blocks aren't prorated by the period's length.
+- Fixed charges, water blocks and the fallback minimum aren't prorated by the period's length.
 - A bill is refused as too large if a volume, a mass, a line or the running total doesn't fit in 64
   bits, or if a fixed charge is above 9,223,372,036,854.77. The volume in the warning about the
   drains is one of those, and so is a meter's untrimmed volume, but a ceiling isn't.
