@@ -55,7 +55,7 @@ pub fn calculate(site: Site, tariff: Tariff) -> Bill {
 
   claim if succeeds { result.water_balance.follows_readings(site, tariff) }
   claim if succeeds {
-    result.water_balance.follows_credit_rules(site.towers, tariff.fallback_credit_percent)
+    result.water_balance.follows_credit_rules(site.towers, tariff)
   }
 
   claim if succeeds { result.water_balance.follows_discharge_rule(site, tariff) }

@@ -67,6 +67,11 @@ test "a tariff that makes no sense is refused" with scenarios {
 
     expect run_with_tariff(`"units"`, `"meter_tolerance_percent": 100.01, "units"`)
       == refused(`in the tariff: "meter_tolerance_percent": must be 0 to 100`)
+    expect run_with_tariff(`"units"`, `"fallback_credit_minimum": -1, "units"`)
+      == refused(`in the tariff: "fallback_credit_minimum": must be at least 0`)
+    expect run_with_tariff(`"units"`, `"fallback_credit_minimum": 0.0001, "units"`) == refused(
+      `in the tariff: "fallback_credit_minimum": must have at most 3 digits after the point`
+    )
     expect run_with_tariff("strength_limits", "limits") == refused(
       "in the tariff: line 11: the name at column 3 isn't allowed here. Did you mean strength_limits?"
     )

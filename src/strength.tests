@@ -1,3 +1,4 @@
+import ./fixtures
 import ./meters { Flow }
 import ./quantities { Volume }
 
@@ -6,7 +7,7 @@ fn assessed(drained: Volume, results: [Concentration], units: Units = :m3) -> St
   flow = Flow { meter: "m", depth: 0, tower: "A", metered: drained, counted: drained, fault: none }
   limit = Limit { substance: "TDS", mg_per_l: 1000, rate: 1 }
   side = towers.Side([flow])
-  assess(towers.balance("A", side, side, 0, none), results, limit, units)
+  assess(towers.balance("A", side, side, fixtures.city_tariff(), none), results, limit, units)
 }
 
 test "only the excess over the limit counts" {

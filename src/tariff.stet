@@ -10,6 +10,8 @@ pub data Tariff is Json {
   sewer_rate: Rate,
   // The share of its intake that a tower with missing or contradictory readings is credited with.
   fallback_credit_percent: Percent,
+  // The least that such a tower is credited with on each bill, if it took in that much.
+  fallback_credit_minimum: Volume = 0,
   strength_limits: Limits = [],
   // How far from the period's first or last date a submeter or a drain meter may be read.
   reading_grace_days: GraceDays = 0,

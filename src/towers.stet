@@ -3,6 +3,7 @@ import json { Json }
 import ./ceilings { Headroom }
 import ./meters { Fault, Flow }
 import ./quantities { Percent, Quantity, Volume, remainder, total_volume }
+import ./tariff { Tariff }
 
 // Why a tower gets the fallback credit.
 pub type Problem =
@@ -61,11 +62,11 @@ pub fn balance(
   tower: Str,
   supply: Side,
   drains: Side,
-  fallback: Percent,
+  tariff: Tariff,
   headroom: Headroom?,
 ) -> TowerBalance {
   claim if succeeds { result.is_balance_of(tower, supply.flows, drains.flows) }
-  claim if succeeds { result.follows_credit_rule(fallback) }
+  claim if succeeds { result.follows_credit_rule(tariff) }
   claim if succeeds { result.has_due_warnings(supply.flows, drains.flows) }
   claim if succeeds {
     result.discharge.units
@@ -86,7 +87,7 @@ pub fn balance(
   var problems = intake_problems + drain_problems
   if problems.is_empty() and drainage > intake { problems.push(:drained_more_than_intake) }
 
-  credit = if problems.is_empty() { intake - drainage } else { fallback_credit(intake, fallback) }
+  credit = if problems.is_empty() { intake - drainage } else { fallback_credit(intake, tariff) }
 
   // An unread drain meter mustn't erase the surcharge, so what isn't credited counts as discharged,
   // as far as the drains leave room for it.
@@ -114,8 +115,10 @@ fn problems_with(side: [Flow], take if_unmetered: Problem) -> List<Problem> {
   side.filter_map(flow => :faulty_meter(FaultyMeter { meter: flow.meter, fault: try flow.fault }))
 }
 
-fn fallback_credit(intake: Volume, share: Percent) -> Volume {
-  intake.mul_div(share.units, 10_000, :down) else never
+// Even the minimum can't credit a tower with more water than entered it.
+fn fallback_credit(intake: Volume, tariff: Tariff) -> Volume {
+  share = intake.mul_div(tariff.fallback_credit_percent.units, 10_000, :down) else never
+  max(share, min(tariff.fallback_credit_minimum, intake))
 }
 
 pub spec fn water_of(tower: Str, flows: [Flow]) -> Int {
@@ -139,12 +142,15 @@ pub spec fn TowerBalance.is_balance_of(self, tower: Str, supply: [Flow], drains:
     and @problems.is_empty() == is_sound
 }
 
-// A sound tower is credited with what didn't drain, and any other with the fallback, rounded down.
-pub spec fn TowerBalance.follows_credit_rule(self, fallback: Percent) -> Bool {
+// A sound tower is credited with what didn't drain, and any other with the tariff's share, rounded
+// down. If the minimum is more, it gets that, or all of its intake if that's less.
+pub spec fn TowerBalance.follows_credit_rule(self, tariff: Tariff) -> Bool {
+  share = @intake.units * tariff.fallback_credit_percent.units / 10_000
+  minimum = tariff.fallback_credit_minimum.units
   if @problems.is_empty() {
     @credit.units == @intake.units - @drainage.units
   } else {
-    @credit.units == @intake.units * fallback.units / 10_000
+    @credit.units == if minimum > share { min(minimum, @intake.units) } else { share }
   }
 }
 

@@ -1,9 +1,19 @@
+import ./fixtures { city_tariff }
+
 fn flow(meter: Str, tower: Str, counted: Volume, fault: Fault? = none) -> Flow {
   Flow { meter, depth: 0, tower: Text(tower), metered: counted, counted, fault }
 }
 
+fn crediting(share: Percent, minimum: Volume = 0) -> Tariff {
+  Tariff { ..city_tariff(), fallback_credit_percent: share, fallback_credit_minimum: minimum }
+}
+
+fn undrained(intake: Volume, tariff: Tariff) -> TowerBalance {
+  balance("A", Side([flow("in", "A", intake)]), Side([]), tariff, none)
+}
+
 fn tower_a(supply: [Flow], drains: [Flow]) -> TowerBalance {
-  balance("A", Side(supply), Side(drains), 25, none)
+  balance("A", Side(supply), Side(drains), crediting(25), none)
 }
 
 test "the credit is the tower's own intake less its own drainage" {
@@ -47,6 +57,16 @@ test "with its intake in doubt, a tower gets the fallback on what's confirmed" {
 }
 
 test "the fallback is rounded down" {
-  expect balance("A", Side([flow("in", "A", 0.019)]), Side([]), 10, none).credit == 0.001
-  expect balance("A", Side([flow("in", "A", 7)]), Side([]), 100, none).credit == 7
+  expect undrained(0.019, crediting(10)).credit == 0.001
+  expect undrained(7, crediting(100)).credit == 7
+}
+
+test "the minimum raises a fallback as far as the intake, and no further" {
+  intakes: List<Volume> = [0, 9.999, 10, 10.001, 40, 40.004]
+  expect intakes.map(intake => undrained(intake, crediting(25, 10)).credit)
+    == [0, 9.999, 10, 10, 10, 10.001]
+
+  largest: Volume = 9_223_372_036_854_775.807
+  expect undrained(7, crediting(0, largest)).credit == 7
+  expect undrained(largest, crediting(0, largest)).credit == largest
 }

@@ -4,7 +4,7 @@ import ./ceiling_rules { ceiling, has_ceiling }
 import ./ceilings { Headroom, headroom_by_tower }
 import ./meter_rules { Place, are_rows_of, is_read, metered, outermost_read, places, water_at }
 import ./meters { Flow, Meter, counted, total_read, trace }
-import ./quantities { Percent, Quantity, TooLarge, Volume, total_volume }
+import ./quantities { Quantity, TooLarge, Volume, total_volume }
 import ./readings { Logbook }
 import ./site { Site, SiteError, are_distinct }
 import ./tariff { Tariff }
@@ -38,10 +38,7 @@ pub fn WaterBalance.credited(self) -> Volume {
 pub fn balance(site: Site, tariff: Tariff) -> WaterBalance {
   claim if succeeds { site.is_billable(tariff) }
   claim if site.is_billable(tariff) { succeeds or fails TooLarge }
-  claim if succeeds {
-    result.follows_credit_rules(site.towers, tariff.fallback_credit_percent)
-  }
-
+  claim if succeeds { result.follows_credit_rules(site.towers, tariff) }
   claim if succeeds { follows_trim_rule(site.evidence(tariff)) }
   claim if succeeds {
     every id: Text {
@@ -66,7 +63,7 @@ pub fn balance(site: Site, tariff: Tariff) -> WaterBalance {
   supply = trace(site.supply_meters, logbook, trims)
   drains = trace(site.drain_meters, logbook, trims)
   headroom = headroom_by_tower(site.drain_meters, logbook, trims)
-  balances = balance_towers(site.towers, supply, drains, tariff.fallback_credit_percent, headroom)
+  balances = balance_towers(site.towers, supply, drains, tariff, headroom)
   prove every each in balances {
     each.drainage.units == water_at(each.tower, places(site.drain_meters, site.evidence(tariff)))
   } by {
@@ -90,10 +87,9 @@ pub spec fn WaterBalance.follows_readings(self, site: Site, tariff: Tariff) -> B
 }
 
 // Every tower is here, with the water of its own meters, and the credit that their state calls for.
-pub spec fn WaterBalance.follows_credit_rules(self, ids: [Text], fallback: Percent) -> Bool {
+pub spec fn WaterBalance.follows_credit_rules(self, ids: [Text], tariff: Tariff) -> Bool {
   @towers.size == ids.size and every at in 0..ids.size {
-    @towers[at].is_balance_of(ids[at], @supply, @drains)
-      and @towers[at].follows_credit_rule(fallback)
+    @towers[at].is_balance_of(ids[at], @supply, @drains) and @towers[at].follows_credit_rule(tariff)
   }
 }
 
@@ -123,7 +119,7 @@ fn balance_towers(
   ids: [Text],
   supply: [Flow],
   drains: [Flow],
-  fallback: Percent,
+  tariff: Tariff,
   headroom: Map<Text, Headroom>,
 ) -> List<TowerBalance> {
   proved require are_distinct(ids)
@@ -131,7 +127,7 @@ fn balance_towers(
 
   (supply_side, drain_side) = (Side(supply), Side(drains))
   balances =
-    ids.map(tower => towers.balance(tower, supply_side, drain_side, fallback, headroom.get(tower)))
+    ids.map(tower => towers.balance(tower, supply_side, drain_side, tariff, headroom.get(tower)))
   proof towers_share_no_water(ids, supply)
   balances
 }
