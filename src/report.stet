@@ -111,6 +111,12 @@ fn notes(itemized: Bill) -> List<Text> {
     if tower.problems.is_empty() { continue }
     reasons = tower.problems.map(describe_problem).join(", and ")
     found.push("tower {tower.tower} gets the fallback credit, because {reasons}")
+    if tower.credit_raised_from is some(before) {
+      change = "from {before.text().with_commas()} to {tower.credit.text().with_commas()}"
+      found.push(
+        "the tariff's minimum raises tower {tower.tower}'s credit {change} {itemized.units.name}"
+      )
+    }
   }
 
   if water.towers.any(tower => not tower.problems.is_empty()) {

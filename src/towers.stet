@@ -23,6 +23,8 @@ pub type TowerBalance {
   pub readonly drainage: Volume,
   // The water that isn't charged for as sewage.
   pub readonly credit: Volume,
+  // What the credit would have been, if the tariff's minimum raised it.
+  pub readonly credit_raised_from: Volume? = none,
   // The water that strength surcharges are charged on.
   pub readonly discharge: Volume,
   // If there are any, the credit is the tariff's fallback.
@@ -87,7 +89,11 @@ pub fn balance(
   var problems = intake_problems + drain_problems
   if problems.is_empty() and drainage > intake { problems.push(:drained_more_than_intake) }
 
-  credit = if problems.is_empty() { intake - drainage } else { fallback_credit(intake, tariff) }
+  (credit, credit_raised_from) = if problems.is_empty() {
+    (intake - drainage, none)
+  } else {
+    fallback_credit(intake, tariff)
+  }
 
   // An unread drain meter mustn't erase the surcharge, so what isn't credited counts as discharged,
   // as far as the drains leave room for it.
@@ -101,6 +107,7 @@ pub fn balance(
     intake,
     drainage,
     credit,
+    credit_raised_from,
     discharge,
     problems,
     drained_nothing: problems.is_empty() and intake > 0 and drainage == 0,
@@ -115,10 +122,13 @@ fn problems_with(side: [Flow], take if_unmetered: Problem) -> List<Problem> {
   side.filter_map(flow => :faulty_meter(FaultyMeter { meter: flow.meter, fault: try flow.fault }))
 }
 
-// Even the minimum can't credit a tower with more water than entered it.
-fn fallback_credit(intake: Volume, tariff: Tariff) -> Volume {
+// Returns the credit, and the share that it was raised from, if it was.
+fn fallback_credit(intake: Volume, tariff: Tariff) -> (Volume, Volume?) {
   share = intake.mul_div(tariff.fallback_credit_percent.units, 10_000, :down) else never
-  max(share, min(tariff.fallback_credit_minimum, intake))
+
+  // Even the minimum can't credit a tower with more water than entered it.
+  least = min(tariff.fallback_credit_minimum, intake)
+  if least > share { (least, share) } else { (share, none) }
 }
 
 pub spec fn water_of(tower: Str, flows: [Flow]) -> Int {
@@ -143,14 +153,17 @@ pub spec fn TowerBalance.is_balance_of(self, tower: Str, supply: [Flow], drains:
 }
 
 // A sound tower is credited with what didn't drain, and any other with the tariff's share, rounded
-// down. If the minimum is more, it gets that, or all of its intake if that's less.
+// down. If the minimum is more, it gets that, or all of its intake if that's less. A credit
+// that's above the share says what it was raised from.
 pub spec fn TowerBalance.follows_credit_rule(self, tariff: Tariff) -> Bool {
   share = @intake.units * tariff.fallback_credit_percent.units / 10_000
   minimum = tariff.fallback_credit_minimum.units
   if @problems.is_empty() {
-    @credit.units == @intake.units - @drainage.units
+    @credit.units == @intake.units - @drainage.units and @credit_raised_from is none
   } else {
-    @credit.units == if minimum > share { min(minimum, @intake.units) } else { share }
+    @credit.units == (if minimum > share { min(minimum, @intake.units) } else { share })
+      and (@credit_raised_from is not none) == (@credit.units > share)
+      and (if @credit_raised_from is some(before) { before.units == share })
   }
 }
 

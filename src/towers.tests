@@ -65,6 +65,8 @@ test "the minimum raises a fallback as far as the intake, and no further" {
   intakes: List<Volume> = [0, 9.999, 10, 10.001, 40, 40.004]
   expect intakes.map(intake => undrained(intake, crediting(25, 10)).credit)
     == [0, 9.999, 10, 10, 10, 10.001]
+  expect intakes.map(intake => undrained(intake, crediting(25, 10)).credit_raised_from)
+    == [none, 2.499, 2.5, 2.5, none, none]
 
   largest: Volume = 9_223_372_036_854_775.807
   expect undrained(7, crediting(0, largest)).credit == 7

@@ -19,10 +19,17 @@ fn with_unread(meters: [Str]) -> Site {
 
 fn tower_b(bill: Bill) -> read TowerBalance { bill.water_balance.towers[1] }
 fn credits(bill: Bill) -> List<Volume> { bill.water_balance.towers.map(tower => tower.credit) }
+fn raises(bill: Bill) -> List<Text> { notes(bill).filter(note => note.contains("minimum")) }
 
 test "a fallback below the minimum is raised to it, and less is discharged" {
   bill = bill_for(with_unread(["out-B"]), 500)
   expect (tower_b(bill).credit, tower_b(bill).discharge, bill.total) == (500, 1300, 39_968.57)
+  expect notes(bill) == [
+    "meter out-B has no reading on 2026-07-01.",
+    "tower B gets the fallback credit, because meter out-B is in doubt.",
+    "the tariff's minimum raises tower B's credit from 450.000 to 500.000 kgal.",
+    "a fallback tower's intake and drainage leave out what's unread or doesn't fit.",
+  ]
 
   line = bill.lines.first_where(line => line.subject == "tower B") else panic("B has a credit")
   expect (line.kind, line.quantity, line.rate) == (LineKind.fallback_credit, 500, 7.15)
@@ -31,22 +38,32 @@ test "a fallback below the minimum is raised to it, and less is discharged" {
 test "no minimum, or one that the share just meets, changes nothing" {
   site = with_unread(["out-B"])
   plain = waterbill.calculate(site, json.decode<Tariff>(example_tariff))
-  expect plain.total == 40_361.10
+  expect (plain.total, raises(plain)) == (40_361.10, [])
   expect json.encode(bill_for(site, each(0, 450))) == json.encode(plain)
 }
 
 test "a minimum that's 0.001 above the share raises it" {
   bill = bill_for(with_unread(["out-B"]), 450.001)
   expect (tower_b(bill).credit, bill.total) == (450.001, 40_361.10)
+  expect raises(bill)
+    == ["the tariff's minimum raises tower B's credit from 450.000 to 450.001 kgal."]
 }
 
 test "each tower has the minimum to itself" {
   site = with_unread(["out-A", "out-B"])
   one_raised = bill_for(site, 500)
   expect (credits(one_raised), one_raised.total) == ([750, 500], 52_921.99)
+  expect raises(one_raised)
+    == ["the tariff's minimum raises tower B's credit from 450.000 to 500.000 kgal."]
 
   both_raised = bill_for(site, 1000)
   expect (credits(both_raised), both_raised.total) == ([1000, 1000], 47_034.07)
+  expect notes(both_raised)[2..6] == [
+    "tower A gets the fallback credit, because meter out-A is in doubt.",
+    "the tariff's minimum raises tower A's credit from 750.000 to 1,000.000 kgal.",
+    "tower B gets the fallback credit, because meter out-B is in doubt.",
+    "the tariff's minimum raises tower B's credit from 450.000 to 1,000.000 kgal.",
+  ]
 }
 
 test "a measured credit stays below the minimum" {
@@ -75,6 +92,8 @@ test "the share of a trimmed intake is raised" {
   show(edit site, "plant", 4790)
   bill = waterbill.calculate(site, Tariff { ..tariff_with(500), meter_tolerance_percent: 2 })
   expect (tower_b(bill).credit, tower_b(bill).discharge, bill.total) == (500, 1296.25, 40_010.63)
+  expect raises(bill)
+    == ["the tariff's minimum raises tower B's credit from 449.062 to 500.000 kgal."]
 }
 
 test "a tower that took in less than the minimum is credited with just its intake" {
@@ -82,6 +101,8 @@ test "a tower that took in less than the minimum is credited with just its intak
   show(edit site, "in-B", 300)
   bill = bill_for(site, 500)
   expect (tower_b(bill).credit, tower_b(bill).discharge) == (300, 0)
+  expect raises(bill)
+    == ["the tariff's minimum raises tower B's credit from 75.000 to 300.000 kgal."]
 }
 
 test "a tower whose only intake meter is unread still gets nothing" {
@@ -94,4 +115,30 @@ test "no minimum is large enough to make the credits exceed the sewer charge" {
   // That leaves 412.50 fixed, 21,780 for water, and sewage on the 400 that no tower took in.
   bill = bill_for(with_unread(["out-A", "out-B"]), 1_000_000)
   expect (credits(bill), bill.total) == ([3000, 1800], 25_052.50)
+}
+
+test "the note is in the tariff's unit, and a share of nothing is raised too" {
+  tariff = Tariff { ..tariff_with(500), units: :m3, fallback_credit_percent: 0 }
+  expect raises(waterbill.calculate(with_unread(["out-B"]), tariff))
+    == ["the tariff's minimum raises tower B's credit from 0.000 to 500.000 m3."]
+}
+
+test "a caller gets the raise without the text, and so does a reader of the JSON" {
+  bill = bill_for(with_unread(["out-A", "out-B"]), 500)
+  expect bill.water_balance.towers.map(tower => tower.credit_raised_from) == [none, 450]
+
+  printed = json.parse(json.encode(bill))
+  towers = printed.at("water_balance").at("towers")
+  expect not towers.item(0).json().contains("credit_raised_from")
+  expect towers.item(1).at("credit_raised_from").json() == "450.000"
+  expect towers.item(1).at("credit").json() == "500.000"
+}
+
+test "a saved bill keeps the raise, and one that was saved without the field has none" {
+  bill = bill_for(with_unread(["out-B"]), 500)
+  saved = json.encode(bill)
+  expect waterbill.render(json.decode_strict<Bill>(saved)) == waterbill.render(bill)
+
+  older = json.decode_strict<Bill>(saved.replace(`"credit_raised_from":450.000,`, ""))
+  expect (credits(older), raises(older)) == ([2400, 500], [])
 }
