@@ -8,6 +8,7 @@ import ./quantities { Quantity }
 import ./readings { Reading }
 import ./report
 import ./site { Site }
+import ./tariff { Tariff }
 import ./water { WaterBalance }
 
 type Tower = a | b
@@ -22,7 +23,17 @@ data Drain { parent: u8, tower: Tower?, liters: Liters, dial: Dial }
 // A submeter of the utility's meter.
 data Inlet { tower: Tower, tens_of_liters: Liters, is_read: Bool }
 
-data World { inlets: List<Inlet>, drains: List<Drain>, samples: List<(Tower, Day)> }
+data World {
+  inlets: List<Inlet>,
+  drains: List<Drain>,
+  samples: List<(Tower, Day)>,
+  fallback_minimum: Liters?,
+}
+
+fn World.tariff(self) -> Tariff {
+  minimum = @fallback_minimum else return city_tariff()
+  Tariff { ..city_tariff(), fallback_credit_minimum: Quantity.units(minimum) }
+}
 
 fn World.positions(self) -> List<Int> { List.filled_by(@drains.size, at => at) }
 
@@ -123,7 +134,7 @@ fn is_sound(tower: Tower, side: [Flow]) -> Bool {
 }
 
 test "whatever the drains show, a discharge is held to its ceiling and no lower" (world: World) {
-  water = bill.calculate(world.site(), city_tariff()).water_balance
+  water = bill.calculate(world.site(), world.tariff()).water_balance
   for at, tower in Tower.all {
     balance = water.towers[at]
     estimate = if is_sound(tower, water.drains) {
@@ -149,7 +160,7 @@ test "a tower isn't surcharged on more than really left through an outfall that'
     if world.drains[at].dial is :wrong(_) { world.drains[at].dial = :unread }
   }
 
-  water = bill.calculate(world.site(), city_tariff()).water_balance
+  water = bill.calculate(world.site(), world.tariff()).water_balance
   for at, tower in Tower.all {
     if world.drains.any(drain => drain.tower == tower) {
       expect water.towers[at].discharge.units <= world.passed(0)
@@ -193,9 +204,31 @@ fn is_warning(line: Str) -> Bool {
 }
 
 test "a bill ends with each warning whose condition holds, and has no other" (world: World) {
-  itemized = bill.calculate(world.site(), city_tariff())
+  itemized = bill.calculate(world.site(), world.tariff())
   due = world.warnings(itemized.water_balance).map(warning => "Note: {warning}.")
   lines = report.render(itemized).lines().map(line => Text(line))
   expect lines.last_items(due.size) == due
   expect lines.count(line => is_warning(line)) == due.size
+}
+
+test "each credit that the minimum changes is noted, right after its tower's fallback" (
+  world: World,
+) {
+  plain = bill.calculate(world.site(), city_tariff())
+  itemized = bill.calculate(world.site(), world.tariff())
+  lines = report.render(itemized).lines().map(line => Text(line))
+  var raised = 0
+  for at, tower in itemized.water_balance.towers {
+    before = plain.water_balance.towers[at].credit
+    if tower.credit == before { continue }
+    raised += 1
+    reason = lines.find_where(
+      line => line.starts_with("Note: tower {tower.tower} gets the fallback")
+    ) else panic("only a fallback is raised")
+    expect lines[reason + 1]
+      == "Note: the tariff's minimum raises tower {tower.tower}'s credit "
+        + "from {before} to {tower.credit} m3."
+  }
+
+  expect lines.count(line => line.contains("minimum")) == raised
 }

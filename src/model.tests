@@ -7,6 +7,7 @@ import ./meters { Meter }
 import ./quantities { Concentration, Quantity }
 import ./readings { Reading }
 import ./site { Site }
+import ./tariff { Tariff }
 
 type Tower = a | b
 type Liters = Int where 0 <= it <= 500_000
@@ -20,7 +21,22 @@ type Mishap = never_read | no_opening | no_closing | conflicting | ends_backward
 // lost, `mishap` says how.
 data Pipe { parent: u8, tower: Tower?, liters: Liters, is_lost: Bool, mishap: Mishap }
 
-data World { supply: List<Pipe>, drains: List<Pipe>, samples: List<(Tower, MgPerLiter)> }
+data World {
+  supply: List<Pipe>,
+  drains: List<Pipe>,
+  samples: List<(Tower, MgPerLiter)>,
+  fallback_minimum: Liters?,
+}
+
+fn World.tariff(self) -> Tariff {
+  minimum = @fallback_minimum else return city_tariff()
+  Tariff { ..city_tariff(), fallback_credit_minimum: Quantity.units(minimum) }
+}
+
+// A fifth of the intake, or the minimum if that's more, but never more than came in.
+fn World.fallback(self, intake: Int) -> Int {
+  min(max(intake / 5, @fallback_minimum else 0), intake)
+}
 
 fn children(pipes: [Pipe], at: Int) -> List<Int> {
   var found = List<Int>()
@@ -104,7 +120,7 @@ test "with every meter read, the bill is what the real flows cost" (generated: W
     intake = liters_of(inlets)
     drainage = liters_of(outlets)
     is_sound = inlets.size > 0 and outlets.size > 0 and drainage <= intake
-    credit = if is_sound { intake - drainage } else { intake / 5 }
+    credit = if is_sound { intake - drainage } else { world.fallback(intake) }
     cents -= credit * 2 / 10
 
     discharge = if outlets.size > 0 { drainage } else { intake - credit }
@@ -115,14 +131,14 @@ test "with every meter read, the bill is what the real flows cost" (generated: W
     }
   }
 
-  expect bill.calculate(world.site(false), city_tariff()).total.units == cents
+  expect bill.calculate(world.site(false), world.tariff()).total.units == cents
 }
 
 test "whichever readings are lost or spoiled, no tower is credited with water it didn't get" (
   generated: World,
 ) {
   world = generated.with_main()
-  water = bill.calculate(world.site(true), city_tariff()).water_balance
+  water = bill.calculate(world.site(true), world.tariff()).water_balance
   expect water.supplied.units == liters_of(world.supply)
 
   for at, tower in Tower.all {
@@ -135,7 +151,7 @@ test "whichever readings are lost or spoiled, no tower is credited with water it
     if balance.problems.is_empty() {
       expect balance.credit.units == liters_of(inlets) - liters_of(outlets)
     } else {
-      expect balance.credit.units == balance.intake.units / 5
+      expect balance.credit.units == world.fallback(balance.intake.units)
     }
   }
 }
@@ -160,7 +176,7 @@ test "a wrong volume is noticed just if it doesn't fit, and then spoils nothing 
     var site = fixtures.without_readings(world.site(false), id)
     site.readings.append(readings_of([(id, Quantity.units(shown))]))
 
-    water = bill.calculate(site, city_tariff()).water_balance
+    water = bill.calculate(site, world.tariff()).water_balance
     rows = if is_drain { water.drains } else { water.supply }
     fits = least <= shown <= most
     expect rows.all(row => row.fault is none) == fits
@@ -175,7 +191,11 @@ test "a wrong volume is noticed just if it doesn't fit, and then spoils nothing 
       balance = water.towers[at]
       evaporated = liters_of(serving(world.supply, tower)) - liters_of(serving(world.drains, tower))
       expect balance.credit.units
-        == if balance.problems.is_empty() { evaporated } else { balance.intake.units / 5 }
+        == if balance.problems.is_empty() {
+          evaporated
+        } else {
+          world.fallback(balance.intake.units)
+        }
     }
   }
 }
