@@ -1,0 +1,163 @@
+// The lemmas behind minimum_safeguards.stet.
+part of minimum_safeguards
+
+spec fn follows_rules(water: WaterBalance, site: Site, tariff: Tariff) -> Bool {
+  water.follows_readings(site, tariff)
+    and water.follows_credit_rules(site.towers, tariff)
+    and water.follows_discharge_rule(site, tariff)
+}
+
+proof fn towers_are_no_worse_off(
+  before: WaterBalance,
+  after: WaterBalance,
+  site: Site,
+  plain: Tariff,
+  tariff: Tariff,
+) {
+  require plain == Tariff { ..tariff, fallback_credit_minimum: 0 }
+  require follows_rules(before, site, plain), follows_rules(after, site, tariff)
+  claim are_no_worse_off(before.towers, after.towers)
+  claim before.supplied == after.supplied
+
+  spec evidence = site.evidence(tariff)
+  prove site.evidence(plain) == evidence
+  prove every at in 0..site.towers.size {
+    is_no_worse_off(before.towers[at], after.towers[at])
+  } by {
+    rows_agree(site.towers[at], before.supply, after.supply, places(site.supply_meters, evidence))
+    rows_agree(site.towers[at], before.drains, after.drains, places(site.drain_meters, evidence))
+  }
+}
+
+proof fn rows_agree(tower: Text, first: [Flow], second: [Flow], listed: [Place]) {
+  require are_rows_of(first, listed), are_rows_of(second, listed)
+  claim water_of(tower, first) == water_of(tower, second)
+  claim is_metered(tower, first) == is_metered(tower, second)
+
+  prove every at in 0..listed.size {
+    first[at].tower == second[at].tower
+      and first[at].counted == second[at].counted
+      and (first[at].fault is none) == (second[at].fault is none)
+  } by {
+    unfold is_row_of(first[at], listed[at])
+    unfold is_row_of(second[at], listed[at])
+  }
+}
+
+proof fn bill_is_no_higher(before: Bill, after: Bill, site: Site, plain: Tariff, tariff: Tariff) {
+  spec first = before.water_balance
+  spec second = after.water_balance
+
+  require plain == Tariff { ..tariff, fallback_credit_minimum: 0 }
+  require first.supplied == second.supplied, are_no_worse_off(first.towers, second.towers)
+  require before.assesses_every_discharge(site, plain), after.assesses_every_discharge(site, tariff)
+  require items_of(before.lines) == items_due(plain, first, before.strengths)
+  require items_of(after.lines) == items_due(tariff, second, after.strengths)
+
+  claim after.total <= before.total
+
+  lines_cost_their_items(before.lines)
+  lines_cost_their_items(after.lines)
+  credits_are_no_less(first.towers, second.towers, tariff.sewer_rate)
+  pairings_are_no_worse_off(first.towers, second.towers, tariff.strength_limits)
+  excesses_are_no_more(
+    before.strengths,
+    after.strengths,
+    pairings(first.towers, tariff.strength_limits),
+    pairings(second.towers, tariff.strength_limits),
+    site.samples.filter(sample => site.period.start <= sample.date < site.period.end),
+    tariff.units,
+  )
+  surcharges_are_no_more(before.strengths, after.strengths)
+}
+
+spec fn cost_of(items: [Item]) -> Int { items.sum(item => cents_for(item)) }
+
+spec fn cents_for(item: Item) -> Int {
+  if item.kind.is_credit {
+    -(item.quantity * item.rate / steps_per_cent)
+  } else {
+    (item.quantity * item.rate + steps_per_cent / 2) / steps_per_cent
+  }
+}
+
+proof fn lines_cost_their_items(charged: [Line]) {
+  claim cents_of(charged) == cost_of(items_of(charged))
+}
+
+proof fn credits_are_no_less(before: [TowerBalance], after: [TowerBalance], rate: Rate) {
+  require are_no_worse_off(before, after)
+  claim cost_of(after.map(tower => credit_item(tower, rate)))
+    <= cost_of(before.map(tower => credit_item(tower, rate)))
+
+  if before.size > 0 {
+    credits_are_no_less(before[..before.size - 1], after[..after.size - 1], rate)
+  }
+}
+
+spec fn discharge_no_more(before: [Pairing], after: [Pairing]) -> Bool {
+  before.size == after.size and every at in 0..before.size {
+    after[at].limit == before[at].limit
+      and after[at].tower.tower == before[at].tower.tower
+      and after[at].tower.discharge <= before[at].tower.discharge
+  }
+}
+
+proof fn pairings_are_no_worse_off(before: [TowerBalance], after: [TowerBalance], limits: [Limit]) {
+  require are_no_worse_off(before, after)
+  claim discharge_no_more(pairings(before, limits), pairings(after, limits))
+
+  if before.size > 0 {
+    pairings_are_no_worse_off(before[..before.size - 1], after[..after.size - 1], limits)
+  }
+}
+
+spec fn exceed_no_more(before: [Strength], after: [Strength]) -> Bool {
+  before.size == after.size and every at in 0..before.size {
+    after[at].limit == before[at].limit and after[at].excess_mass <= before[at].excess_mass
+  }
+}
+
+proof fn excesses_are_no_more(
+  before: [Strength],
+  after: [Strength],
+  first: [Pairing],
+  second: [Pairing],
+  samples: [Sample],
+  units: Units,
+) {
+  require discharge_no_more(first, second)
+  require are_assessments_of(before, first, samples, units)
+  require are_assessments_of(after, second, samples, units)
+  claim exceed_no_more(before, after)
+
+  prove every at in 0..before.size {
+    after[at].limit == before[at].limit and after[at].excess_mass <= before[at].excess_mass
+  } by {
+    spec results = results_for(first[at].tower.tower, first[at].limit.substance, samples)
+    excess_is_no_more(before[at], after[at], first[at], second[at].tower, results, units)
+  }
+}
+
+proof fn excess_is_no_more(
+  before: Strength,
+  after: Strength,
+  pair: Pairing,
+  raised: TowerBalance,
+  results: [Concentration],
+  units: Units,
+) {
+  require raised.discharge <= pair.tower.discharge
+  require before.is_assessment_of(pair.tower, results, pair.limit, units)
+  require after.is_assessment_of(raised, results, pair.limit, units)
+  claim after.limit == before.limit and after.excess_mass <= before.excess_mass
+}
+
+proof fn surcharges_are_no_more(before: [Strength], after: [Strength]) {
+  require exceed_no_more(before, after)
+  claim cost_of(surcharge_items(after)) <= cost_of(surcharge_items(before))
+
+  if before.size > 0 {
+    surcharges_are_no_more(before[..before.size - 1], after[..after.size - 1])
+  }
+}
