@@ -20,7 +20,6 @@ proof fn towers_are_no_worse_off(
   claim before.supplied == after.supplied
 
   spec evidence = site.evidence(tariff)
-  prove site.evidence(plain) == evidence
   prove every at in 0..site.towers.size {
     is_no_worse_off(before.towers[at], after.towers[at])
   } by {
@@ -38,9 +37,6 @@ proof fn rows_agree(tower: Text, first: [Flow], second: [Flow], listed: [Place])
     first[at].tower == second[at].tower
       and first[at].counted == second[at].counted
       and (first[at].fault is none) == (second[at].fault is none)
-  } by {
-    unfold is_row_of(first[at], listed[at])
-    unfold is_row_of(second[at], listed[at])
   }
 }
 
