@@ -29,7 +29,7 @@ sample() {
 # come to 2,000,000.00.
 expect_total() {
   cat > tariff.json <<JSON
-{"name": "T", "units": "m3", "sewer_rate": 1, "fallback_credit_percent": 0 ${leniency-},
+{"name": "T", "units": "m3", "sewer_rate": 1, "fallback_credit_percent": 0 ${leniency-} ${minimum-},
  "fixed_charges": [{"name": "f", "amount": 0} ${charges-}],
  "water_blocks": [{"above": 0, "rate": 1} ${blocks-}],
  "strength_limits": [{"substance": "s", "mg_per_l": 0, "rate": 1} ${limits-}]}
@@ -64,6 +64,15 @@ JSON
   readings=,$(read_as outfall 2)$(many "$(read_as 'in#' 5)")
   samples=$(many "$(sample 't#' s 500)")
   expect_total "unread towers that share an outfall" 2,100,000.00
+)
+
+# No tower has a drain meter, so each is raised from nothing to 3 of the 5 that it took in.
+(
+  minimum=',"fallback_credit_minimum":3'
+  towers=$(many '"t#"')
+  inlets=$(many '{"id":"in#","tower":"t#"}')
+  readings=$(many "$(read_as 'in#' 5)")
+  expect_total "towers that get the minimum" 1,700,000.00
 )
 
 (
