@@ -24,6 +24,7 @@ the input, 2 for a wrong argument or an unreadable file, and 3 if the output was
 | `water_blocks` | Each `rate` applies to the water `above` a volume, as far as the next block. The first is above 0. |
 | `sewer_rate` | Charged on all the water supplied, less the credits. |
 | `fallback_credit_percent` | The share of its intake credited to a tower with missing or contradictory readings. |
+| `fallback_credit_minimum` | Optional, by default 0. The least volume credited to such a tower on each bill, but never more than its intake. |
 | `strength_limits` | Optional. Each has a `substance`, its limit in `mg_per_l`, and a `rate` for each kg or lb of excess. |
 | `reading_grace_days` | Optional, from 0 to 10. How far from the period's first or last date a meter may be read. The utility's own meters get no grace. |
 | `meter_tolerance_percent` | Optional, from 0 to 100. How much more than a meter those inside it may show, and be trimmed to fit. |
@@ -69,6 +70,19 @@ the `Bill` and in its JSON. A bill that was saved without these fields is read a
 | `opening_stand_in`, `closing_stand_in` | The date of the reading that stands in, if one does. |
 | `reset_dates` | The date of each reset that applies, in order. |
 | `trimmed_to` | The volume that the bill uses, if a trim changed it. `metered` is always untrimmed. |
+
+**The fallback's minimum.** A tower that gets the fallback is credited with the tariff's share of its
+intake, or with `fallback_credit_minimum` if that's more. A measured tower keeps its measured credit.
+If the minimum raised a credit, this comes directly after the note that says why the tower gets the
+fallback:
+
+    Note: the tariff's minimum raises tower B's credit from 450.000 to 500.000 kgal.
+
+The two volumes are `credit_raised_from` and `credit`, in the tower's row of `water_balance.towers`.
+The first is absent if the credit wasn't raised, and from bills that were saved before it existed.
+
+No tower is credited with more than its metered intake, even to reach the minimum. With a minimum of
+500, a tower that took in 300 gets 300, and one whose only intake meter is unread gets nothing.
 
 A tower whose drain meters are in doubt is surcharged on the intake that it isn't credited with, up
 to a *ceiling*: the water that its own drain meters, or those downstream, leave room for. The readings
@@ -140,7 +154,12 @@ end at the `Bill`.
 - No tower is credited with more than its metered intake, and the towers' intakes together never
   exceed the supply.
 - A tower gets its intake less its drainage if it's metered on both sides, none of its meters is in
-  doubt, and it drained no more than it took in. Any other tower gets just the fallback share.
+  doubt, and it drained no more than it took in. Any other tower gets just the fallback: the
+  tariff's share, rounded down, or the minimum if that's more, but no more than its intake.
+- A tower's row has `credit_raised_from` just if the minimum changed its credit, and that's the credit
+  that it gets with no minimum. With no minimum, every fallback is just the share.
+- Set against the same site's bill with no minimum, a minimum changes no measured tower's credit,
+  lowers no credit, and raises no discharge and no total.
 - A tower is only measured if its meters and their submeters are all read, and none of those shows
   less than the meters inside it. Its credit is then exactly what those readings show.
 
@@ -191,8 +210,8 @@ whole bring a warning, and cost no credit.
 - The factors that turn a volume and a concentration into a mass.
 - What only explains the bill: the reasons listed for a fallback, the mean that's displayed, and the
   substances that have no limit.
-- That the fields for stand-ins, resets, trims and warnings become the right notes, in the right
-  order.
+- That the fields for stand-ins, resets, trims, raised credits and warnings become the right notes, in
+  the right order.
 - Reading the JSON, the text and the JSON that are printed, and a site with 2,000 towers.
 - That the time stays short when a list in the input has 100,000 items.
 - That another project can add the library and call it.
