@@ -123,41 +123,52 @@ pub fn amount_due(site_json: Str, tariff_json: Str) -> Text {
 These hold for every bill that `calculate` returns. They start from the `Site` and the `Tariff`, and
 end at the `Bill`.
 
-**Readings and meters**
+**Readings**
 
-- A meter opens and closes on its nearest readings within its grace, the earlier on a tie, and the
-  utility's meters get none. It's read just if those are on different dates, and none of its readings
-  or resets from one to the other conflict or run backward. Otherwise it's in doubt, and the defect
-  that's reported is really there.
+- A meter opens and closes on the readings nearest to the period's first and last dates, within the
+  tariff's grace. The earlier wins a tie, and the utility's meters get no grace.
+- A meter is *read* just if it opens and closes on different dates, and none of its readings or resets
+  from one to the other conflict or run backward. Otherwise it's *unread*, and the defect that's
+  reported is really there.
 - A read meter's untrimmed volume is its closing reading less its opening one, plus `from` less `to`
   for each reset that applies, counting a repeated one once.
-- A meter that's read in two adjoining periods is read over both, and its untrimmed volumes add up.
-- Each meter is trimmed just as [src/trim_rules.stet](src/trim_rules.stet) says, and no trim raises a
-  volume. From here on, what a meter shows is its volume after any trim.
+- A meter that's read in two adjoining periods is read over both, and its untrimmed volumes add up,
+  provided that the bills use the same readings, resets and grace. If they don't, they can use
+  different stand-ins, and the water between those is left out or counted twice.
+- Submeters that show too much, but are within the tolerance, are trimmed in proportion to fit in
+  their parent ([exact rule](src/trim_rules.stet)). No trim raises a volume. From here on, what a meter
+  *shows* is its volume after any trim.
 - A read meter's row lists exactly its stand-ins, the resets that apply and its trim. An unread one's
   lists none.
 - With no grace, resets or tolerance, a meter is read just if it has a reading on the period's first
   and last dates, and none in the period disagree. It then shows the last less the first.
-- The supply is the total of the utility's meters. Each of the site's meters has one row, with its
-  own id, tower and volume, and with the share and the doubt that
-  [src/meter_rules.stet](src/meter_rules.stet) defines.
+
+**Nested meters**
+
+- The supply is the total of the utility's meters.
+- Each meter has one row, with its own id, tower and volume. The row *counts* the water that passed
+  through that meter and none of its submeters, as far as the meters around it leave room for it
+  ([exact rule](src/meter_rules.stet)).
+- A meter is *in doubt* just if it's unread, it or one of its submeters shows less than the meters
+  inside, it doesn't fit in the meters around it, or an unread submeter may take its water elsewhere.
 - No meter counts more than it shows, less what any one meter inside it shows. An unread one counts
   nothing.
-- If all the supply meters are read, and none shows less than its submeters, none is in doubt. The
-  same holds if, before any trim, each meter's submeters exceed it by no more than the tolerance. Both
-  go for the drain meters too.
+- No supply meter is in doubt if they're all read, and each one's submeters exceed it by no more than
+  the tolerance, before any trim. The same goes for the drain meters.
 - The supply meters together never count more water than the supply, and they count exactly that
-  much if none is in doubt. The bill charges for it once as water and once as sewage.
+  much if none is in doubt.
+- The bill charges for the supply once as water and once as sewage.
 
 **Credits**
 
 - No tower is credited with more than its metered intake, and the towers' intakes together never
   exceed the supply.
-- A tower gets its intake less its drainage if it's metered on both sides, none of its meters is in
-  doubt, and it drained no more than it took in. Any other tower gets just the fallback: the
-  tariff's share, rounded down, or the minimum if that's more, but no more than its intake.
-- A tower's row has `credit_raised_from` just if the minimum changed its credit, and that's the credit
-  that it gets with no minimum. With no minimum, every fallback is just the share.
+- A tower is *measured* if it has an intake meter and a drain meter, none of its meters is in doubt,
+  and it drained no more than it took in. It's credited with its intake less its drainage.
+- Any other tower gets just the fallback: the tariff's share of its intake, rounded down, or the
+  minimum if that's more, but no more than its intake.
+- A tower's row has `credit_raised_from` just if the minimum changed its credit. It gives the credit
+  that the tower would get with no minimum, which is just the share.
 - Set against the same site's bill with no minimum, a minimum changes no measured tower's credit,
   lowers no credit, and raises no discharge and no total.
 - A tower is only measured if its meters and their submeters are all read, and none of those shows
@@ -168,12 +179,11 @@ end at the `Bill`.
 - Every tower is set against every limit, on just its own samples of that substance in the period.
 - The surcharged mass is the discharge times the samples' mean excess over the limit, rounded down.
   It's zero if their mean is at or below the limit.
-- The discharge is the tower's drainage. If its drain meters are missing or in doubt, it's the intake
-  that wasn't credited, if that's more. It's then held to the ceiling that
-  [src/ceiling_rules.stet](src/ceiling_rules.stet) defines, if the tower has one. It's never less than
-  the drainage.
-- A tower with drain meters is never surcharged on more than the outfalls that they lead to show, if
-  those are read and none shows less than its submeters.
+- The discharge is the tower's drainage, and never less. If the tower has no drain meter, or one in
+  doubt, the discharge rises to the intake that wasn't credited, but not past any ceiling that the
+  drains set ([exact rule](src/ceiling_rules.stet)).
+- No one tower is surcharged on more than its *outfalls* show, if those are read and none shows less
+  than its submeters. They're the last meters that its metered drains pass through.
 
 **Lines**
 
@@ -181,8 +191,9 @@ end at the `Bill`.
 - The bill has exactly the lines that [src/charge_rules.stet](src/charge_rules.stet) lists: each
   fixed charge, each water block that's reached, the sewage, each tower's credit and each excess.
   Each has its own rate from the tariff.
-- Each line is its quantity times its rate, and the total is the sum of the lines. The credits never
-  exceed the sewer charge, and the total is never negative.
+- Each line is its quantity times its rate, to the nearest cent, or rounded down for a credit. The
+  total is the sum of the lines.
+- The credits never exceed the sewer charge, and the total is never negative.
 
 **Warnings**
 
@@ -196,7 +207,8 @@ end at the `Bill`.
 The proofs are about the readings, and not the real water. A wrong reading that fits with all the
 others can't be noticed, and is billed as it stands. Where meters contradict each other, a fallback
 can rest on the wrong one, and so exceed the real intake. Drains that show too much for the site as a
-whole bring a warning, and cost no credit.
+whole bring a warning, and cost no credit. With stand-ins, a tower's intake and drainage can cover
+different days, so its credit can exceed what entered it in the period itself.
 
 ## What's only tested
 
