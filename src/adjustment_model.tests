@@ -14,8 +14,9 @@ type Liters = Int where 0 <= it <= 12
 type Day = Int where 1 <= it <= 12
 type Grace = Int where 0 <= it <= 3
 
-// What happens at a meter on one day, in this order. A slip is added to the register's real figure.
-data Visit { liters: Liters, new_register: Liters?, is_read: Bool, slip: Slip }
+// What happens at a meter on one day. The water passes first, and it may be read before any new
+// register is fitted or after. A slip is added to the register's real figure.
+data Visit { liters: Liters, new_register: Liters?, is_read: Bool, is_read_first: Bool, slip: Slip }
 type Slip = nothing | nothing_again | listed_twice | low_reading | low_from
 
 // One drain meter's readings and resets, with the water that has really passed it by each day.
@@ -29,6 +30,7 @@ fn diary_of(visits: [Visit; 12], has_slips: Bool) -> Diary {
     copies = if slip == :listed_twice { 2 } else { 1 }
     register += visit.liters
     diary.passed.push(diary.passed[at] + visit.liters)
+    old_figure = register
     if visit.new_register is some(first) {
       last = if slip == :low_from { register / 2 } else { register }
       reset = Reset {
@@ -43,7 +45,8 @@ fn diary_of(visits: [Visit; 12], has_slips: Bool) -> Diary {
     }
 
     if not visit.is_read { continue }
-    shown = if slip == :low_reading { register / 2 } else { register }
+    real = if visit.is_read_first { old_figure } else { register }
+    shown = if slip == :low_reading { real / 2 } else { real }
     for _ in 0..copies {
       diary.readings.insert(0, reading("m", at + 1, Quantity.units(shown)))
     }
@@ -69,7 +72,9 @@ fn Diary.row(self, start: Int, end: Int, grace: Grace) -> Flow {
 }
 
 fn Diary.register_on(self, number: Int) -> Int? {
-  @readings.first_where(each => each.date.day == number)?.register.units
+  shown = (try @readings.first_where(each => each.date.day == number)).register
+  reset = @resets.first_where(each => each.date.day == number and each.from == shown)
+  (reset?.to else shown).units
 }
 
 fn Diary.day_used(self, due: Int, grace: Grace) -> Int? {
@@ -131,6 +136,20 @@ test "a meter shows what following its register day by day gives" (
   } else {
     expect row.fault is some(:unread(defect)) and defect.kind == :missing
   }
+}
+
+test "a meter is billed for the water that really passed, whenever it's read or replaced" (
+  drawn: [Visit; 12],
+  first: Day,
+  second: Day,
+) {
+  (start, end) = (min(first, second), max(first, second) + 1)
+  if end > drawn.size { return }
+
+  var visits = drawn
+  for number in [start, end] { visits[number - 1].is_read = true }
+  diary = diary_of(visits, false)
+  expect diary.row(start, end, 0).metered?.units == diary.passed[end] - diary.passed[start]
 }
 
 test "two adjoining periods add up to the one that covers both" (

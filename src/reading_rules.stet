@@ -3,12 +3,27 @@
 import time { Date, epoch_day }
 import ./readings { Defect, Entry, Measurement, Period, Reading, Reset, Usage }
 
-// One meter's readings and resets, and the grace that it gets in a period.
+// One meter's resets, the figures that its readings count as, and the grace that it gets in a
+// period.
 pub spec data History {
   readings: List<Reading>,
   resets: List<Reset>,
   period: Period,
   grace_days: Int,
+}
+
+// A reading that shows the `from` of a reset on its own date counts as that reset's `to`. If there
+// are several such resets, it counts as each one's.
+pub spec fn as_counted(readings: [Reading], resets: [Reset]) -> [Reading] {
+  opaque
+  readings.flat_map(reading => {
+    ending = resets.filter(reset => reset.date == reading.date and reset.from == reading.register)
+    if ending.is_empty() {
+      [reading]
+    } else {
+      ending.map(reset => Reading { ..reading, register: reset.to })
+    }
+  })
 }
 
 // There's a volume just if the readings are sound. Otherwise the defect that's reported is really

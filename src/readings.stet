@@ -6,8 +6,8 @@ import time { Date, days_between }
 import ./meters { Meter }
 import ./quantities { Percent, Quantity, TooLarge, Volume }
 import ./reading_rules {
-  History, advance, agree, all_agree, applies, are_reset_dates, carried_in, distinct, entries_in,
-  follows_from, is_among, is_before, is_sound, nearest_date, register_on, span_of,
+  History, advance, agree, all_agree, applies, are_reset_dates, as_counted, carried_in, distinct,
+  entries_in, follows_from, is_among, is_before, is_sound, nearest_date, register_on, span_of,
 }
 import ./site { Site }
 import ./tariff { GraceDays, Tariff }
@@ -71,7 +71,7 @@ pub spec data Evidence {
 
 pub spec fn Evidence.about(self, meter: Str) -> History {
   History {
-    readings: @readings_of(meter),
+    readings: as_counted(@readings_of(meter), @resets_of(meter)),
     resets: @resets_of(meter),
     period: @period,
     grace_days: if @is_utility_meter(meter) { 0 } else { @grace_days },
@@ -131,7 +131,12 @@ pub fn Logbook.usage_of(self, meter: Str) -> Usage {
 pub fn usage(readings: [Reading], resets: [Reset], period: Period, grace_days: GraceDays) -> Usage {
   proved require are_of_one_meter(resets)
   claim if succeeds {
-    follows_from(result, History { readings, resets, period, grace_days })
+    follows_from(result, History {
+      readings: as_counted(readings, resets),
+      resets,
+      period,
+      grace_days,
+    })
   }
 
   opening = nearest(readings, period.start, grace_days) else return missing(period.start)
