@@ -20,10 +20,12 @@
 10. A tariff with no grace and no tolerance, on a site with no resets, gives a bill with no stand-in,
     reset or trim.
 11. A trim never raises a volume, and the supply meters never count more than the utility supplied.
-12. Given the same readings and resets, a meter that's read in two adjoining periods has untrimmed
-    volumes that add up to its volume over both.
+12. Given the same readings, resets and grace, a meter that's read in two adjoining periods has
+    untrimmed volumes that add up to its volume over both.
 13. A tariff with no fallback minimum raises no credit, and its bills have no note about one.
 14. A fallback minimum changes no measured tower's credit, and never raises a bill's total.
+15. A reading that's dated on one of its meter's resets, and shows exactly that reset's `from`, counts
+    as that reset's `to`. Any other reading on a reset's date is the new register's.
 
 ## Other rules
 - If one of the utility's own meters is unread, there's no bill. If its submeters show more than it
@@ -37,14 +39,17 @@
 - A meter is also unread if it has two different readings on one date, or runs backward, from its
   opening date through its closing date. Its other readings are ignored. The earliest defect is the
   one that's reported.
-- A reading on a reset's date comes after it. So a reset applies if it's dated after the opening
-  reading and no later than the closing one, and others are ignored. It never stands in for a reading.
+- A reset applies if it's dated after the opening reading and no later than the closing one. Others
+  add no water, but a reading of one's `from` still counts as its `to`. A reset never stands in for a
+  reading.
+- A reading is moved to a new register only once, by the figure that it shows. With resets from 100 to
+  12 and from 12 to 0 on the opening date, a reading of 100 counts as 12.
 - A meter's volume is its closing reading less its opening one, plus `from` less `to` for each reset
   that applies. A register that rolled over or was replaced, and has no reset, counts as running
   backward if it shows less, and otherwise isn't noticed.
 - A reading or a `from` that's below the previous reading or `to` has run backward, on its own date.
-- A repeated reset counts once. Two different ones on one date are reported as different readings,
-  even if one of them also runs backward.
+- A repeated reset counts once. Two different ones that apply on one date are reported as different
+  readings, even if one of them also runs backward.
 - Samples before the period's first date, or on or after its last, belong to other bills and are
   ignored. The bill counts them. The ids in ignored samples, readings and resets still have to be known.
 - Each of a tower's samples counts equally in the mean, even one that's repeated.

@@ -71,6 +71,15 @@ the `Bill` and in its JSON. A bill that was saved without these fields is read a
 | `reset_dates` | The date of each reset that applies, in order. |
 | `trimmed_to` | The volume that the bill uses, if a trim changed it. `metered` is always untrimmed. |
 
+**A reading on the day of a reset.** If it shows exactly that reset's `from`, it counts as the reset's
+`to`. So a meter that reads 86,400, and is replaced that day with a reset from 86,400 to 0, closes one
+period on its old register and opens the next at 0. This holds for every meter and date, including the
+opening one, where the reset still doesn't apply. If it gives two figures for one date, they're
+different readings, and the meter is unread.
+
+Any other reading on a reset's date is taken as the new register's. So if that meter was read at 86,399
+earlier in the day, enter 86,400 in its place, or you'll be billed for another 86,399.
+
 **The fallback's minimum.** A tower that gets the fallback is credited with the tariff's share of its
 intake, or with `fallback_credit_minimum` if that's more. A measured tower keeps its measured credit.
 If the minimum raised a credit, this comes directly after the note that says why the tower gets the
@@ -125,6 +134,8 @@ end at the `Bill`.
 
 **Readings**
 
+- A reading that shows the `from` of one of its meter's resets, on that reset's date, counts as its
+  `to`. Any other counts as it stands. The rest of this list is about those figures.
 - A meter opens and closes on the readings nearest to the period's first and last dates, within the
   tariff's grace. The earlier wins a tie, and the utility's meters get no grace.
 - A meter is *read* just if it opens and closes on different dates, and none of its readings or resets
@@ -216,7 +227,7 @@ different days, so its credit can exceed what entered it in the period itself.
   readings, with lost, conflicting and backward ones, and with one meter that shows a wrong volume.
 - That the ceiling, which is defined from the outfalls up, is what the three steps in NOTES.md give.
 - That a read meter's volume is never negative, and that with resets it's the water that really
-  passed. Which defect is reported, if a meter has several.
+  passed, whether it was read before a reset or after. Which defect is reported, if a meter has several.
 - That `TooLarge` is only given for a number that doesn't fit, which reason a refused site is given,
   and that a damaged site file causes no crash.
 - The factors that turn a volume and a concentration into a mass.

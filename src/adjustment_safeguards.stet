@@ -95,6 +95,7 @@ pub proof fn nothing_is_adjusted_unasked(site: Site, tariff: Tariff, meter: Mete
   }
 
   trims.no_tolerance_trims_nothing(evidence)
+  readings.no_resets_move_nothing(own, site.resets.filter(reset => reset.meter == meter.id))
   plain_history_is_as_read(evidence.about(meter.id))
 }
 

@@ -17,13 +17,22 @@ pub spec data History {
 pub spec fn as_counted(readings: [Reading], resets: [Reset]) -> [Reading] {
   opaque
   readings.flat_map(reading => {
-    ending = resets.filter(reset => reset.date == reading.date and reset.from == reading.register)
+    ending = resets.filter(reset => is_last_before(reading, reset))
     if ending.is_empty() {
       [reading]
     } else {
       ending.map(reset => Reading { ..reading, register: reset.to })
     }
   })
+}
+
+pub spec fn is_last_before(reading: Reading, reset: Reset) -> Bool {
+  reading.date == reset.date and reading.register == reset.from
+}
+
+// They differ only in their order and their repeats.
+pub spec fn have_same_items<T: Exact>(first: [T], second: [T]) -> Bool {
+  (every item in first { second.has(item) }) and every item in second { first.has(item) }
 }
 
 // There's a volume just if the readings are sound. Otherwise the defect that's reported is really

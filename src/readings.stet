@@ -7,7 +7,8 @@ import ./meters { Meter }
 import ./quantities { Percent, Quantity, TooLarge, Volume }
 import ./reading_rules {
   History, advance, agree, all_agree, applies, are_reset_dates, as_counted, carried_in, distinct,
-  entries_in, follows_from, is_among, is_before, is_sound, nearest_date, register_on, span_of,
+  entries_in, follows_from, have_same_items, is_among, is_before, is_last_before, is_sound,
+  nearest_date, register_on, span_of,
 }
 import ./site { Site }
 import ./tariff { GraceDays, Tariff }
@@ -126,10 +127,10 @@ pub fn Logbook.usage_of(self, meter: Str) -> Usage {
   usage(@readings.get(meter) else [], @resets.get(meter) else [], @period, grace_days)
 }
 
-// Takes the readings and resets of one meter, in any order. Those before the opening one or after
-// the closing one are ignored.
+// Takes the readings and resets of one meter, in any order. Those dated before the opening reading
+// or after the closing one are ignored.
 pub fn usage(readings: [Reading], resets: [Reset], period: Period, grace_days: GraceDays) -> Usage {
-  proved require are_of_one_meter(resets)
+  proved require are_of_one_meter(readings, resets)
   claim if succeeds {
     follows_from(result, History {
       readings: as_counted(readings, resets),
@@ -139,8 +140,14 @@ pub fn usage(readings: [Reading], resets: [Reset], period: Period, grace_days: G
     })
   }
 
-  opening = nearest(readings, period.start, grace_days) else return missing(period.start)
-  closing = nearest(readings, period.end, grace_days) else return missing(period.end)
+  // Most meters have no resets, and then their readings needn't be copied.
+  counted: [Reading] = if resets.is_empty() { readings } else { on_new_registers(readings, resets) }
+  proof no_resets_move_nothing(readings, resets)
+  spec history = History { readings: as_counted(readings, resets), resets, period, grace_days }
+  proof same_readings_are_as_near(counted, history.readings, period.start, grace_days)
+  proof same_readings_are_as_near(counted, history.readings, period.end, grace_days)
+  opening = nearest(counted, period.start, grace_days) else return missing(period.start)
+  closing = nearest(counted, period.end, grace_days) else return missing(period.end)
 
   // In a short period, one date can be the nearest to both ends.
   if closing.date <= opening.date {
@@ -149,13 +156,12 @@ pub fn usage(readings: [Reading], resets: [Reset], period: Period, grace_days: G
 
   span = Period { start: opening.date, end: closing.date }
   applied = without_repeats(resets).filter(reset => span.has_reset(reset))
-  log = log_of(readings, applied, span)
+  log = log_of(counted, applied, span)
   proof applied_resets_stand_for_all(resets, span, applied)
-  proof same_resets_give_same_entries(readings, applied, resets, span)
-  proof same_entries_agree(log, entries_in(readings, resets, span))
+  proof same_records_give_same_entries(counted, applied, history, span)
+  proof same_entries_agree(log, entries_in(history.readings, resets, span))
   if first_contradiction(log) is some(defect) { return :unread(defect) }
 
-  spec history = History { readings, resets, period, grace_days }
   prove span_of(history) == span and is_sound(history)
   proof sound_dates_have_one_figure(history, span, opening)
   proof sound_dates_have_one_figure(history, span, closing)
@@ -173,6 +179,26 @@ pub fn usage(readings: [Reading], resets: [Reset], period: Period, grace_days: G
 }
 
 fn missing(date: Date) -> Usage { :unread(Defect { kind: :missing, date }) }
+
+// Moves each reading of an old register's last figure, on the day of its reset, to the new
+// register's first. This doesn't depend on the period, so two bills that share a reading agree on
+// it.
+fn on_new_registers(readings: [Reading], resets: [Reset]) -> List<Reading> {
+  proved require are_of_one_meter(readings, resets)
+  claim have_same_items(result, as_counted(readings, resets))
+
+  last_figures = Set.of(resets.map(reset => reset.reading_of(reset.from)))
+  shown = Set.of(readings.filter(reading => last_figures.has(reading)))
+  kept = readings.filter(reading => not last_figures.has(reading))
+  read_out = resets.filter(reset => shown.has(reset.reading_of(reset.from)))
+  moved = read_out.map(reset => reset.reading_of(reset.to))
+  proof kept_and_moved_are_all(readings, resets, kept, read_out, moved)
+  kept + moved
+}
+
+fn Reset.reading_of(self, register: Volume) -> Reading {
+  Reading { meter: @meter, date: @date, register }
+}
 
 // Of two readings that are equally near, this returns the earlier.
 fn nearest(readings: [Reading], due: Date, grace_days: GraceDays) -> read Reading? {

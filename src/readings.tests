@@ -104,10 +104,15 @@ test "each reset carries its water over once, in whatever order they're listed" 
   expect usage_across([(2, 90), (30, 90)], [(10, 90, 90)]) == measured_across(0, [10])
 }
 
-test "a reading on a reset's date comes after it" {
+test "a reading on a reset's date comes after it, unless it shows the reset's `from`" {
   expect usage_across([(2, 90), (10, 3), (30, 5)], [(10, 100, 0)]) == measured_across(15, [10])
-  expect usage_across([(2, 90), (10, 100), (30, 5)], [(10, 100, 0)]) == unread(:backward, 30)
+  expect usage_across([(2, 90), (10, 100), (30, 5)], [(10, 100, 0)]) == measured_across(15, [10])
+  expect usage_across([(2, 90), (10, 99.999), (30, 5)], [(10, 100, 0)]) == unread(:backward, 30)
   expect usage_across([(2, 90), (30, 5)], [(30, 100, 0)]) == measured_across(15, [30])
+}
+
+test "a reading is moved by what it shows, and not again by what it counts as" {
+  expect usage_across([(2, 100), (30, 15)], [(2, 100, 12), (2, 12, 0)]) == measured(3)
 }
 
 test "resets that don't apply are ignored, even if they disagree" {

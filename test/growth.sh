@@ -114,3 +114,10 @@ JSON
   resets=$(many '{"meter":"in","date":"2026-07-15","from":#,"to":0}')
   expect_total "one meter's resets" 2,000,000.00
 )
+
+# Every one of these readings shows the `from` of every reset, so the intake is unread.
+(
+  readings=$(many '{"meter":"in","date":"2026-07-01","register":0}')
+  resets=$(many '{"meter":"in","date":"2026-07-01","from":0,"to":#}')
+  expect_total "one meter's readings on the day of its resets" 2,000,000.00
+)

@@ -7,10 +7,76 @@ spec fn is_in_order(log: [Entry]) -> Bool {
   }
 }
 
-spec fn are_of_one_meter(resets: [Reset]) -> Bool {
-  every a in resets {
-    every b in resets { a.meter == b.meter }
+spec fn are_of_one_meter(readings: [Reading], resets: [Reset]) -> Bool {
+  every reset in resets {
+    (every other in resets { other.meter == reset.meter })
+      and every reading in readings { reading.meter == reset.meter }
   }
+}
+
+pub proof fn no_resets_move_nothing(readings: [Reading], resets: [Reset]) {
+  claim if resets.size == 0 { as_counted(readings, resets) == readings }
+
+  if readings.size > 0 {
+    no_resets_move_nothing(readings[..readings.size - 1], resets)
+  }
+}
+
+proof fn counted_readings_are_listed(readings: [Reading], resets: [Reset]) {
+  claim every figure: Reading {
+    as_counted(readings, resets).has(figure)
+      == ((readings.has(figure) and not any reset in resets { is_last_before(figure, reset) })
+        or any reset in resets {
+          any reading in readings {
+            is_last_before(reading, reset) and figure == Reading { ..reading, register: reset.to }
+          }
+        })
+  }
+
+  if readings.last() is some(last) {
+    rest = readings[..readings.size - 1]
+    counted_readings_are_listed(rest, resets)
+    prove as_counted(readings, resets) == as_counted(rest, resets) + as_counted([last], resets)
+  }
+}
+
+proof fn kept_and_moved_are_all(
+  readings: [Reading],
+  resets: [Reset],
+  kept: [Reading],
+  read_out: [Reset],
+  moved: [Reading],
+) {
+  require are_of_one_meter(readings, resets)
+  require every reading: Reading {
+    kept.has(reading)
+      == (readings.has(reading)
+        and not any reset in resets { reading == reset.reading_of(reset.from) })
+  }
+
+  require every reset: Reset {
+    read_out.has(reset) == (resets.has(reset) and readings.has(reset.reading_of(reset.from)))
+  }
+
+  require moved == read_out.map(reset => reset.reading_of(reset.to))
+
+  claim have_same_items(kept + moved, as_counted(readings, resets))
+
+  counted_readings_are_listed(readings, resets)
+  prove every figure in kept { as_counted(readings, resets).has(figure) }
+  prove every reset in read_out { as_counted(readings, resets).has(reset.reading_of(reset.to)) }
+  prove every reset in read_out { moved.has(reset.reading_of(reset.to)) }
+  prove every figure in as_counted(readings, resets) { kept.has(figure) or moved.has(figure) }
+}
+
+proof fn same_readings_are_as_near(
+  first: [Reading],
+  second: [Reading],
+  due: Date,
+  grace_days: Int,
+) {
+  require have_same_items(first, second)
+  claim nearest_date(first, due, grace_days) == nearest_date(second, due, grace_days)
 }
 
 proof fn same_entries_agree(log: [Entry], entries: [Entry]) {
@@ -43,7 +109,7 @@ proof fn sound_resets_have_their_own_dates(history: History, span: Period, appli
   require all_agree(entries),
     applied == distinct(history.resets).filter(reset => span.has_reset(reset))
 
-  require are_of_one_meter(history.resets)
+  require are_of_one_meter([], history.resets)
 
   claim applied.all_distinct(reset => reset.date)
 
@@ -64,20 +130,21 @@ proof fn applied_resets_stand_for_all(resets: [Reset], span: Period, applied: [R
   claim applied.sum(reset => reset.from.units - reset.to.units) == carried_in(resets, span)
 }
 
-proof fn same_resets_give_same_entries(
+proof fn same_records_give_same_entries(
   readings: [Reading],
   applied: [Reset],
-  resets: [Reset],
+  history: History,
   span: Period,
 ) {
-  require are_applied(applied, resets, span)
-  claim every entry: Entry {
-    entries_in(readings, applied, span).has(entry) == entries_in(readings, resets, span).has(entry)
-  }
+  require have_same_items(readings, history.readings), are_applied(applied, history.resets, span)
+  claim have_same_items(
+    entries_in(readings, applied, span),
+    entries_in(history.readings, history.resets, span),
+  )
 
-  // Each list's entries depend only on which resets apply.
+  // Each list's entries depend only on which readings there are, and which resets apply.
   entries_are_listed(readings, applied, span)
-  entries_are_listed(readings, resets, span)
+  entries_are_listed(history.readings, history.resets, span)
 }
 
 proof fn dates_are_due(dates: [Date], applied: [Reset], history: History, span: Period) {
