@@ -6,8 +6,8 @@ import ./bill
 import ./meter_rules { are_rows_of, is_read, is_row_of, metered, places }
 import ./meters { Flow, Meter, all_meters, is_faultless }
 import ./reading_rules {
-  History, advance, agree, all_agree, carried_in, distinct, entries_in, is_sound, nearest_date,
-  register_on, span_of, stand_in,
+  History, advance, agree, all_agree, carried_in, entries_in, is_sound, nearest_date, register_on,
+  span_of, stand_in,
 }
 import ./readings { Entry, Evidence, Period, Reading }
 import ./safeguards { adds_up, all_add_up }

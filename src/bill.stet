@@ -5,6 +5,7 @@ import ./charges
 import ./lines { Line, cents_of, credited_by, quantity_of }
 import ./quantities { Money, TooLarge }
 import ./readings { Period }
+import ./repeats { distinct }
 import ./site { Site }
 import ./strength { Strength }
 import ./tariff { Tariff, Units }
@@ -82,9 +83,8 @@ pub fn calculate(site: Site, tariff: Tariff) -> Bill {
   // Each warning is there just if its condition holds.
   claim if succeeds { result.water_balance.has_due_warnings(site, tariff) }
   claim if succeeds {
-    result.samples_outside_period == site.samples.count(
-      sample => sample.date < site.period.start or sample.date >= site.period.end
-    )
+    result.samples_outside_period == distinct(site.samples)
+      .count(sample => sample.date < site.period.start or sample.date >= site.period.end)
   }
 
   water_balance = water.balance(site, tariff)
@@ -108,9 +108,11 @@ pub fn calculate(site: Site, tariff: Tariff) -> Bill {
   }
 }
 
-// Every tower is set against every limit, on the samples that belong to the period.
+// Every tower is set against every limit, on the samples that belong to the period. One that's
+// repeated counts once.
 pub spec fn Bill.assesses_every_discharge(self, site: Site, tariff: Tariff) -> Bool {
-  samples = site.samples.filter(sample => site.period.start <= sample.date < site.period.end)
+  samples =
+    distinct(site.samples).filter(sample => site.period.start <= sample.date < site.period.end)
   pairs = strength.pairings(@water_balance.towers, tariff.strength_limits)
   strength.are_assessments_of(@strengths, pairs, samples, tariff.units)
 }

@@ -189,7 +189,7 @@ fn World.warnings(self, water: WaterBalance) -> List<Text> {
     due.push("the drains show {Quantity.units(extra)} m3 more than the supply less the credits")
   }
 
-  unused = @samples.count(((_, day)) => day is 1 | 30 | 31)
+  unused = Set.of(@samples).count(((_, day)) => day is 1 | 30 | 31)
   if unused > 0 {
     due.push("samples dated outside the period, and not used: {unused}")
   }

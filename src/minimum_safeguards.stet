@@ -7,6 +7,7 @@ import ./lines { Line, cents_of, steps_per_cent }
 import ./meter_rules { Place, are_rows_of, is_row_of, places }
 import ./meters { Flow }
 import ./quantities { Concentration, Rate }
+import ./repeats { distinct }
 import ./site { Site }
 import ./strength { Pairing, Sample, Strength, are_assessments_of, pairings, results_for }
 import ./tariff { Limit, Tariff, Units }

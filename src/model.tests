@@ -124,7 +124,10 @@ test "with every meter read, the bill is what the real flows cost" (generated: W
     cents -= credit * 2 / 10
 
     discharge = if outlets.size > 0 { drainage } else { intake - credit }
-    levels = world.samples.filter(each => each.0 == tower).map(each => each.1)
+
+    // The samples share a date and a substance, so equal levels are repeats.
+    var levels = world.samples.filter(each => each.0 == tower).map(each => each.1).sorted()
+    levels.dedup()
     excess = levels.sum() - 1000 * levels.size
     if excess > 0 {
       cents += nearest(discharge * excess / (levels.size * 1000), 20)

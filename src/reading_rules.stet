@@ -2,6 +2,7 @@
 // proved against. Volumes are in thousandths of a unit.
 import time { Date, epoch_day }
 import ./readings { Defect, Entry, Measurement, Period, Reading, Reset, Usage }
+import ./repeats { distinct }
 
 // One meter's resets, the figures that its readings count as, and the grace that it gets in a
 // period.
@@ -28,11 +29,6 @@ pub spec fn as_counted(readings: [Reading], resets: [Reset]) -> [Reading] {
 
 pub spec fn is_last_before(reading: Reading, reset: Reset) -> Bool {
   reading.date == reset.date and reading.register == reset.from
-}
-
-// They differ only in their order and their repeats.
-pub spec fn have_same_items<T: Exact>(first: [T], second: [T]) -> Bool {
-  (every item in first { second.has(item) }) and every item in second { first.has(item) }
 }
 
 // There's a volume just if the readings are sound. Otherwise the defect that's reported is really
@@ -118,15 +114,6 @@ pub spec fn carried_in(resets: [Reset], span: Period) -> Int {
   opaque
   distinct(resets)
     .sum(reset => if applies(reset, span) { reset.from.units - reset.to.units } else { 0 })
-}
-
-pub spec fn distinct(resets: [Reset]) -> [Reset] {
-  claim every reset: Reset { result.has(reset) == resets.has(reset) }
-  claim result.all_distinct(reset => reset)
-
-  last = resets.last() else return []
-  rest = resets[..resets.size - 1]
-  if rest.has(last) { distinct(rest) } else { distinct(rest) + [last] }
 }
 
 pub spec fn register_on(readings: [Reading], date: Date) -> Int {

@@ -6,10 +6,10 @@ import time { Date, days_between }
 import ./meters { Meter }
 import ./quantities { Percent, Quantity, TooLarge, Volume }
 import ./reading_rules {
-  History, advance, agree, all_agree, applies, are_reset_dates, as_counted, carried_in, distinct,
-  entries_in, follows_from, have_same_items, is_among, is_before, is_last_before, is_sound,
-  nearest_date, register_on, span_of,
+  History, advance, agree, all_agree, applies, are_reset_dates, as_counted, carried_in, entries_in,
+  follows_from, is_among, is_before, is_last_before, is_sound, nearest_date, register_on, span_of,
 }
+import ./repeats { distinct, have_same_items }
 import ./site { Site }
 import ./tariff { GraceDays, Tariff }
 

@@ -61,7 +61,7 @@ proof fn bill_is_no_higher(before: Bill, after: Bill, site: Site, plain: Tariff,
     after.strengths,
     pairings(first.towers, tariff.strength_limits),
     pairings(second.towers, tariff.strength_limits),
-    site.samples.filter(sample => site.period.start <= sample.date < site.period.end),
+    distinct(site.samples).filter(sample => site.period.start <= sample.date < site.period.end),
     tariff.units,
   )
   surcharges_are_no_more(before.strengths, after.strengths)
