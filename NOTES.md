@@ -26,6 +26,7 @@
 14. A fallback minimum changes no measured tower's credit, and never raises a bill's total.
 15. A reading that's dated on one of its meter's resets, and shows exactly that reset's `from`, counts
     as that reset's `to`. Any other reading on a reset's date is the new register's.
+16. Repeating a reading, a reset or a sample changes nothing on the bill.
 
 ## Other rules
 - If one of the utility's own meters is unread, there's no bill. If its submeters show more than it
@@ -52,7 +53,8 @@
   readings, even if one of them also runs backward.
 - Samples before the period's first date, or on or after its last, belong to other bills and are
   ignored. The bill counts them. The ids in ignored samples, readings and resets still have to be known.
-- Each of a tower's samples counts equally in the mean, even one that's repeated.
+- Each of a tower's different samples counts equally in the mean. A repeated one is listed where it
+  first appears.
 - A missing sample is only noted. The tower keeps its credit, and pays no surcharge for that substance.
 - The excess is that of a tower's mean for the period, so a weak sample offsets a strong one.
 - Trims work from the outermost meters in, for both supply and drains. For each read meter, total the

@@ -41,6 +41,9 @@ the input, 2 for a wrong argument or an unreadable file, and 3 if the output was
 | `resets` | Optional. Each has a `meter`, a `date`, the old register's last figure `from`, and the new one's first `to`. |
 | `samples` | Each has a `tower`, a `date`, a `substance` and `mg_per_l`. |
 
+A repeated reading, reset or sample counts once, everywhere on the bill. That includes two real
+samples that agree in tower, date, substance and concentration, since nothing tells them apart.
+
 Numbers are exact, with up to 3 decimal places for volumes, 4 for concentrations, 6 for rates and 2
 for money and percentages. [NOTES.md](NOTES.md) has the finer rules.
 
@@ -188,6 +191,7 @@ end at the `Bill`.
 **Surcharges**
 
 - Every tower is set against every limit, on just its own samples of that substance in the period.
+  A repeated sample counts once, there and in the count of those outside the period.
 - The surcharged mass is the discharge times the samples' mean excess over the limit, rounded down.
   It's zero if their mean is at or below the limit.
 - The discharge is the tower's drainage, and never less. If the tower has no drain meter, or one in

@@ -5,7 +5,7 @@ import ./charges
 import ./lines { Line, cents_of, credited_by, quantity_of }
 import ./quantities { Money, TooLarge }
 import ./readings { Period }
-import ./repeats { distinct }
+import ./repeats { distinct, without_repeats }
 import ./site { Site }
 import ./strength { Strength }
 import ./tariff { Tariff, Units }
@@ -23,7 +23,7 @@ pub type Bill {
   pub readonly strengths: List<Strength>,
   // Substances that were sampled in the period, and that the tariff has no limit for.
   pub readonly unlimited_substances: List<Text>,
-  // How many samples weren't used because of their dates.
+  // How many different samples weren't used because of their dates.
   pub readonly samples_outside_period: Size = 0,
 }
   // The bill adds up, and the utility never ends up paying the site.
@@ -88,7 +88,8 @@ pub fn calculate(site: Site, tariff: Tariff) -> Bill {
   }
 
   water_balance = water.balance(site, tariff)
-  samples = site.samples.filter(sample => site.period.has_sample_date(sample.date))
+  all_samples = without_repeats(site.samples)
+  samples = all_samples.filter(sample => site.period.has_sample_date(sample.date))
   strengths =
     strength.assess_all(water_balance.towers, samples, tariff.strength_limits, tariff.units)
 
@@ -104,7 +105,7 @@ pub fn calculate(site: Site, tariff: Tariff) -> Bill {
     water_balance,
     strengths,
     unlimited_substances: strength.unlimited_substances(samples, tariff.strength_limits),
-    samples_outside_period: site.samples.size - samples.size,
+    samples_outside_period: all_samples.size - samples.size,
   }
 }
 

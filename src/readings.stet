@@ -9,7 +9,7 @@ import ./reading_rules {
   History, advance, agree, all_agree, applies, are_reset_dates, as_counted, carried_in, entries_in,
   follows_from, is_among, is_before, is_last_before, is_sound, nearest_date, register_on, span_of,
 }
-import ./repeats { distinct, have_same_items }
+import ./repeats { distinct, have_same_items, without_repeats }
 import ./site { Site }
 import ./tariff { GraceDays, Tariff }
 
@@ -207,20 +207,6 @@ fn nearest(readings: [Reading], due: Date, grace_days: GraceDays) -> read Readin
 
   best = try readings.min_by(reading => (days_between(due, reading.date).abs(), reading.date))
   if days_between(due, best.date).abs() <= grace_days { best } else { none }
-}
-
-fn without_repeats(resets: [Reset]) -> List<Reset> {
-  claim result == distinct(resets)
-
-  var seen = Set<Reset>(), kept = List<Reset>()
-  for at, reset in resets {
-    invariant every other: Reset { seen.has(other) == resets[..at].has(other) }
-
-    if not seen.has(reset) { kept.push(reset) }
-    seen.add(reset)
-  }
-
-  kept
 }
 
 // The water that the old registers counted and the new ones don't show, in thousandths of a unit.

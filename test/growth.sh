@@ -90,7 +90,13 @@ JSON
 (
   readings=$(many "$(read_as in 1000)")
   samples=$(many "$(sample t s 100.001)")
-  expect_total "one tower's readings and samples" 2,000,100.00
+  expect_total "one tower's readings and samples" 2,000,050.00
+)
+
+# With the sample of 0, their mean is 50,000.
+(
+  samples=$(many "$(sample t s '#')")
+  expect_total "one tower's different samples" 2,050,000.00
 )
 
 (
