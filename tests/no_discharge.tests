@@ -1,0 +1,90 @@
+// A fallback tower that took in water, and is surcharged on none, has a warning.
+import json
+import waterbill { Bill, Meter, Site, Tariff, Volume }
+import ./plant { notes, plant_site, read_as, show }
+
+const example_tariff: Str = embed "../examples/tariff.json"
+
+fn bill_for(site: Site, minimum: Volume = 0) -> Bill {
+  waterbill.calculate(site, Tariff {
+    ..json.decode<Tariff>(example_tariff),
+    fallback_credit_minimum: minimum,
+  })
+}
+
+fn warnings(bill: Bill) -> List<Text> {
+  notes(bill)
+    .filter(note => note.contains(", so its surcharges") or note.contains("drained nothing"))
+}
+
+fn taken_as_zero(tower: Str) -> Text {
+  "tower {tower}'s discharge is taken as 0, so its surcharges may be too low."
+}
+
+fn small_unread_tower() -> Site {
+  var site = plant_site()
+  show(edit site, "in-B", 300)
+  read_as(edit site, "out-B", [])
+  site
+}
+
+fn unread_in_outfall(volume: Volume) -> Site {
+  var site = plant_site()
+  site.drain_meters = [Meter { id: "outfall", submeters: site.drain_meters }]
+  show(edit site, "outfall", volume)
+  for meter in ["out-A", "out-B"] { read_as(edit site, meter, []) }
+  site
+}
+
+test "a minimum that credits all of the intake brings the warning" {
+  bill = bill_for(small_unread_tower(), 500)
+  expect (bill.total, warnings(bill)) == (40_487.84, [taken_as_zero("B")])
+  expect waterbill.render(bill).ends_with("Note: {taken_as_zero("B")}\n")
+}
+
+test "a share that leaves some discharge doesn't" {
+  bill = bill_for(small_unread_tower())
+  expect (bill.water_balance.towers[1].discharge, bill.total, warnings(bill))
+    == (225, 42_254.22, [])
+}
+
+test "a tower that's unread on both sides has only its own warning" {
+  var site = small_unread_tower()
+  read_as(edit site, "in-B", [])
+  bill = bill_for(site, 500)
+  expect bill.total == 42_632.84
+  expect warnings(bill)
+    == ["tower B is soundly metered on neither side, so its surcharges may be too low."]
+}
+
+test "an outfall that's stuck at 0 brings the warning for each tower, in order" {
+  bill = bill_for(unread_in_outfall(0))
+  expect bill.total == 50_792.50
+  expect waterbill.render(bill)
+    .ends_with("Note: {taken_as_zero("A")}\nNote: {taken_as_zero("B")}\n")
+}
+
+test "one that shows 0.001 doesn't" {
+  bill = bill_for(unread_in_outfall(0.001))
+  expect (bill.total, warnings(bill)) == (50_792.50, [])
+}
+
+test "a measured tower that drained nothing has only its own warning" {
+  var site = plant_site()
+  show(edit site, "out-B", 0)
+  bill = bill_for(site)
+  expect bill.water_balance.towers[1].problems == []
+  expect warnings(bill) == ["tower B drained nothing, so check its drain meters."]
+}
+
+test "the warning follows that of a later tower on neither side, even one with some intake" {
+  var site = unread_in_outfall(0)
+  site.supply_meters[0].submeters.push(Meter { id: "spare", tower: "B" })
+  bill = bill_for(site)
+  expect bill.water_balance.towers.map(tower => (tower.intake, tower.discharge))
+    == [(3000, 0), (1800, 0)]
+  expect warnings(bill) == [
+    "tower B is soundly metered on neither side, so its surcharges may be too low.",
+    taken_as_zero("A"),
+  ]
+}
