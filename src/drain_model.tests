@@ -183,6 +183,14 @@ fn World.warnings(self, water: WaterBalance) -> List<Text> {
     )
   }
 
+  for at, tower in Tower.all {
+    balance = water.towers[at]
+    if balance.problems.is_empty() or balance.intake == 0 or balance.discharge > 0 { continue }
+    if is_sound(tower, water.supply) or is_sound(tower, water.drains) {
+      due.push("tower {tower.name}'s discharge is taken as 0, so its surcharges may be too low")
+    }
+  }
+
   last_read = @positions().filter(at => @downstream(at).all(below => @shown(below) is none))
   extra = last_read.filter_map(at => @shown(at)).sum() - (water.supplied - water.credited()).units
   if extra > 0 {
@@ -198,7 +206,7 @@ fn World.warnings(self, water: WaterBalance) -> List<Text> {
 }
 
 fn is_warning(line: Str) -> Bool {
-  ["drained nothing", "neither side", "the drains show", "outside the period"].any(
+  ["drained nothing", "neither side", "taken as 0", "the drains show", "outside the period"].any(
     words => line.contains(words)
   )
 }
@@ -209,6 +217,18 @@ test "a bill ends with each warning whose condition holds, and has no other" (wo
   lines = report.render(itemized).lines().map(line => Text(line))
   expect lines.last_items(due.size) == due
   expect lines.count(line => is_warning(line)) == due.size
+}
+
+test "a tower that took in water and is surcharged on none is named in just one warning" (
+  world: World,
+) {
+  itemized = bill.calculate(world.site(), world.tariff())
+  text = report.render(itemized)
+  for tower in itemized.water_balance.towers {
+    if tower.intake == 0 or tower.discharge > 0 { continue }
+    expect text.lines().count(line => is_warning(line) and line.contains("tower {tower.tower}"))
+      == 1
+  }
 }
 
 test "each credit that the minimum changes is noted, right after its tower's fallback" (

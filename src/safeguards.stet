@@ -194,3 +194,16 @@ spec fn are_believable(outfalls: [Meter], evidence: Evidence) -> Bool {
     is_read(outfall, evidence) and not is_contradictory(outfall, evidence)
   }
 }
+
+// A tower that took in water can't go without a discharge, and so without any surcharge, unnoticed.
+pub proof fn no_discharge_vanishes_unwarned(site: Site, tariff: Tariff) {
+  claim if bill.calculate(site, tariff) returns itemized {
+    every tower in itemized.water_balance.towers {
+      if tower.intake > 0 and tower.discharge == 0 { has_a_warning(tower) }
+    }
+  }
+}
+
+spec fn has_a_warning(tower: TowerBalance) -> Bool {
+  tower.drained_nothing or tower.metered_on_neither_side
+}
