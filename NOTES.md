@@ -27,6 +27,7 @@
 15. A reading that's dated on one of its meter's resets, and shows exactly that reset's `from`, counts
     as that reset's `to`. Any other reading on a reset's date is the new register's.
 16. Repeating a reading, a reset or a sample changes nothing on the bill.
+17. A tower that has some intake and no discharge always has a warning.
 
 ## Other rules
 - If one of the utility's own meters is unread, there's no bill. If its submeters show more than it

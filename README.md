@@ -108,6 +108,7 @@ and in its JSON. A bill that was saved without these fields is read as having no
 |-|-|
 | `water_balance.towers[].drained_nothing` | A measured tower has some intake and no drainage. |
 | `water_balance.towers[].metered_on_neither_side` | A tower's intake and drain both lack a meter or have one in doubt. |
+| `water_balance.towers[].discharge_taken_as_zero` | A fallback tower has some intake and no discharge, and doesn't have the warning above. |
 | `water_balance.unexplained_drainage` | The read drain meters with no read meter downstream total more than the supply less the credits, by this much. |
 | `samples_outside_period` | This many samples are dated before the period's first date, or on or after its last. |
 
@@ -213,6 +214,7 @@ end at the `Bill`.
 **Warnings**
 
 - Each warning's field is set just if its condition holds, with the right volume or count.
+- A tower that has some intake and no discharge always has one of its own warning fields set.
 
 **Refusals**
 

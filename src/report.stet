@@ -170,6 +170,11 @@ fn warnings(itemized: Bill) -> List<Text> {
     )
   }
 
+  for tower in water.towers {
+    if not tower.discharge_taken_as_zero { continue }
+    found.push("tower {tower.tower}'s discharge is taken as 0, so its surcharges may be too low")
+  }
+
   if water.unexplained_drainage > 0 {
     extra = "{water.unexplained_drainage.text().with_commas()} {itemized.units.name}"
     found.push("the drains show {extra} more than the supply less the credits")

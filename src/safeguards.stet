@@ -205,5 +205,5 @@ pub proof fn no_discharge_vanishes_unwarned(site: Site, tariff: Tariff) {
 }
 
 spec fn has_a_warning(tower: TowerBalance) -> Bool {
-  tower.drained_nothing or tower.metered_on_neither_side
+  tower.drained_nothing or tower.metered_on_neither_side or tower.discharge_taken_as_zero
 }

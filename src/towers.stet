@@ -33,6 +33,8 @@ pub type TowerBalance {
   pub readonly drained_nothing: Bool = false,
   // Its intake and its drain both lack a meter or have one in doubt, so its discharge is unknown.
   pub readonly metered_on_neither_side: Bool = false,
+  // It gets the fallback, with some intake and no discharge, and is soundly metered on some side.
+  pub readonly discharge_taken_as_zero: Bool = false,
 }
   // A tower is never credited with more water than entered it.
   claim @credit <= @intake
@@ -102,6 +104,8 @@ pub fn balance(
     discharge = drainage + Quantity.units(Int(room))
   }
 
+  metered_on_neither_side = not intake_problems.is_empty() and not drain_problems.is_empty()
+  discharged_nothing = intake > 0 and discharge == 0
   TowerBalance {
     tower,
     intake,
@@ -111,7 +115,10 @@ pub fn balance(
     discharge,
     problems,
     drained_nothing: problems.is_empty() and intake > 0 and drainage == 0,
-    metered_on_neither_side: not intake_problems.is_empty() and not drain_problems.is_empty(),
+    metered_on_neither_side,
+    discharge_taken_as_zero: discharged_nothing
+      and not problems.is_empty()
+      and not metered_on_neither_side,
   }
 }
 
@@ -170,6 +177,11 @@ pub spec fn TowerBalance.follows_credit_rule(self, tariff: Tariff) -> Bool {
 pub spec fn TowerBalance.has_due_warnings(self, supply: [Flow], drains: [Flow]) -> Bool {
   @drained_nothing == (@problems.is_empty() and @intake > 0 and @drainage == 0)
     and @metered_on_neither_side == not (is_metered(@tower, supply) or is_metered(@tower, drains))
+    and @discharge_taken_as_zero
+      == (not @problems.is_empty()
+        and @intake > 0
+        and @discharge == 0
+        and not @metered_on_neither_side)
 }
 
 // The discharge before it's held to a ceiling. Without sound drain readings, that's at least the

@@ -88,3 +88,23 @@ test "the warning follows that of a later tower on neither side, even one with s
     taken_as_zero("A"),
   ]
 }
+
+test "a caller gets the warning without the text, and so does a reader of the JSON" {
+  bill = bill_for(small_unread_tower(), 500)
+  expect bill.water_balance.towers.map(tower => tower.discharge_taken_as_zero) == [false, true]
+
+  printed = json.parse(json.encode(bill))
+  towers = printed.at("water_balance").at("towers")
+  for at in 0..2 {
+    expect towers.item(at).at("discharge_taken_as_zero").bool() == (at == 1)
+  }
+}
+
+test "a saved bill keeps the warning, and one that was saved without the field has none" {
+  bill = bill_for(unread_in_outfall(0))
+  saved = json.encode(bill)
+  expect waterbill.render(json.decode_strict<Bill>(saved)) == waterbill.render(bill)
+
+  older = json.decode_strict<Bill>(saved.replace(`,"discharge_taken_as_zero":true`, ""))
+  expect (older.total, warnings(older)) == (bill.total, [])
+}

@@ -104,6 +104,7 @@ test "a bill that was saved without the warnings' fields can still be read" {
   fields = [
     `,"drained_nothing":false`,
     `,"metered_on_neither_side":false`,
+    `,"discharge_taken_as_zero":false`,
     `,"unexplained_drainage":0.000`,
     `,"samples_outside_period":0`,
   ]
