@@ -1,8 +1,9 @@
 // A saved bill that's been damaged is refused when it's read, before it can stop a program.
 import json
+import tasks
 import waterbill { Bill }
 import ./outfall { bill_for }
-import ./plant { plant_site }
+import ./plant { plant_site, read_as, reset, show }
 
 fn saved_bill() -> Text { json.encode(bill_for(plant_site())) }
 
@@ -26,4 +27,57 @@ test "a row can't be more than one deeper than the row before it" {
 
 test "the first row can't be nested" {
   expect json.decode<Bill>(with_depth(each("main", "out-A"), 0, 1)) fails json.Error { .. }
+}
+
+// The depths of every way to nest this many meters. The first has some of the others inside it, and
+// the rest come after it.
+fn nestings(meters: Int, depth: Int) -> List<List<Int>> {
+  if meters == 0 { return [[]] }
+
+  var found = List<List<Int>>()
+  for inside in 0..meters {
+    for inner in nestings(inside, depth + 1) {
+      for later in nestings(meters - 1 - inside, depth) { found.push([depth] + inner + later) }
+    }
+  }
+
+  found
+}
+
+// Takes the supply's four depths, and then the drains' two.
+fn with_depths(depths: [Int]) -> Text {
+  saved = saved_bill()
+  parts = saved.split_text(`"depth":`).list()
+  var altered = Text(parts[0])
+  for at, depth in depths { altered.add(`"depth":` + "{depth}{parts[at + 1][1..]}") }
+  altered
+}
+
+test "a saved bill reads just if each of its lists has the depths of some nested meters" {
+  supply: List<Int> = [each(0..2), each(0..3), each(0..4), each(0..5)]
+  drains: List<Int> = [each(0..2), each(0..3)]
+  expect (json.try_decode<Bill>(with_depths(supply + drains)) is not none)
+    == (nestings(4, 0).has(supply) and nestings(2, 0).has(drains))
+}
+
+// It has a stand-in, a reset, a trim and a fallback, so that most fields are there.
+fn eventful_bill() -> Text {
+  var site = plant_site()
+  read_as(edit site, "in-A", [("06-29", 98_500), ("08-01", 1500)])
+  site.resets = [reset("in-A", "07-15", 100_000, 0)]
+  show(edit site, "plant", 4790)
+  read_as(edit site, "out-B", [])
+  json.encode(plant.bill_for(site))
+}
+
+test "whichever number is altered, a saved bill is refused or prints in little time and memory" {
+  figure = each("0", "-1", "9000000000000000", "922337203685477.5807", "9223372036854775807")
+  saved = eventful_bill()
+  for start in 1..saved.size {
+    if not (saved[start - 1] is ':' | '[' and saved[start] is '-' | '0'..='9') { continue }
+    end = saved.skip(start, ascii_set("-.0123456789"))
+    bill = json.try_decode<Bill>("{saved[..start]}{figure}{saved[end..]}") else continue
+    limits = tasks.Limits { cpu: :total(1s), memory: 1 << 28 }
+    expect tasks.isolated(limits: limits, () => waterbill.render(bill).size) < 2 * saved.size
+  }
 }
