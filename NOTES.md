@@ -28,6 +28,8 @@
     as that reset's `to`. Any other reading on a reset's date is the new register's.
 16. Repeating a reading, a reset or a sample changes nothing on the bill.
 17. A tower that has some intake and no discharge always has a warning.
+18. Every bill that the program saved still reads. One whose depths can't be those of nested meters is
+    refused.
 
 ## Other rules
 - If one of the utility's own meters is unread, there's no bill. If its submeters show more than it

@@ -131,6 +131,10 @@ pub fn amount_due(site_json: Str, tariff_json: Str) -> Text {
 
 `calculate` fails with a `SiteError` or with `TooLarge`. `render` lays a bill out as text.
 
+A `Bill` can be saved as JSON and read back. Reading refuses one whose lines don't add up to its total,
+or whose depths can't be those of nested meters: in each list of meters the first row's `depth` is 0,
+and no row is more than one deeper than the row before it. Not every altered figure is noticed.
+
 ## What's proved
 
 These hold for every bill that `calculate` returns. They start from the `Site` and the `Tariff`, and
@@ -164,6 +168,7 @@ end at the `Bill`.
 - Each meter has one row, with its own id, tower and volume. The row *counts* the water that passed
   through that meter and none of its submeters, as far as the meters around it leave room for it
   ([exact rule](src/meter_rules.stet)).
+- The rows' depths are those of nested meters, so no bill is refused for them when it's read back.
 - A meter is *in doubt* just if it's unread, it or one of its submeters shows less than the meters
   inside, it doesn't fit in the meters around it, or an unread submeter may take its water elsewhere.
 - No meter counts more than it shows, less what any one meter inside it shows. An unread one counts
@@ -242,6 +247,7 @@ different days, so its credit can exceed what entered it in the period itself.
 - That the fields for stand-ins, resets, trims, raised credits and warnings become the right notes, in
   the right order.
 - Reading the JSON, the text and the JSON that are printed, and a site with 2,000 towers.
+- That a saved bill with one altered number is refused, or prints in little time and memory.
 - That the time stays short when a list in the input has 100,000 items.
 - That another project can add the library and call it.
 
@@ -249,4 +255,5 @@ different days, so its credit can exceed what entered it in the period itself.
 
 - Each number's range, that the period ends after it starts, that the water blocks go up from 0, and
   that no substance has two limits. These are checked when a value is read or built.
+- That a saved bill adds up, and has the depths of nested meters, when it's read.
 - That sums and products fit in 64 bits.

@@ -165,6 +165,8 @@ pub fn trace(outermost: [Meter], logbook: Logbook, trims: Trims) -> List<Flow> {
     are_rows_of(result, meter_rules.places(outermost, logbook.evidence))
   }
 
+  claim if succeeds { are_nested(result, 0) }
+
   gauges = outermost.map(meter => gauge(meter, logbook, trims))
   proof places_agree(gauges, outermost, logbook.evidence, 0, 0)
   trace_siblings(gauges, 0, 0)
@@ -176,6 +178,14 @@ spec fn implied_by(gauges: [Gauge]) -> Int { gauges.sum(each => each.implied().u
 
 pub spec fn is_faultless(flows: [Flow]) -> Bool {
   every flow in flows { flow.fault is none }
+}
+
+// The first row is at the `outermost` depth and none is further out. No row is more than one deeper
+// than the row before it.
+pub spec fn are_nested(flows: [Flow], outermost: Int) -> Bool {
+  every at, flow in flows {
+    outermost <= flow.depth <= if at == 0 { outermost } else { flows[at - 1].depth + 1 }
+  }
 }
 
 // Together these meters imply `overrun` more than can have reached them. Any one of them could be
@@ -191,12 +201,15 @@ fn trace_siblings(siblings: [Gauge], overrun: Volume, depth: Size) -> List<Flow>
     are_rows_of(result, places_of(siblings, overrun.units, depth))
   }
 
+  claim if succeeds { are_nested(result, depth) }
+
   var flows = List<Flow>()
   for at, each in siblings {
     invariant counted(flows) <= shown(siblings[..at])
     invariant counted(flows) <= max(implied_by(siblings[..at]) - overrun.units, 0)
     invariant if overrun == 0 and is_faultless(flows) { counted(flows) == shown(siblings[..at]) }
     invariant are_rows_of(flows, places_of(siblings[..at], overrun.units, depth))
+    invariant are_nested(flows, depth)
 
     flows.append(each.trace(each.trusted_part(overrun), depth))
   }
@@ -211,6 +224,8 @@ fn Gauge.trace(self, trusted: Volume, depth: Size) -> List<Flow> {
   claim if succeeds {
     are_rows_of(result, places_within(@meter, trusted.units, depth, @evidence))
   }
+
+  claim if succeeds { are_nested(result, depth) }
 
   fault: Fault? = if @usage is :unread(defect) {
     :unread(defect)

@@ -26,6 +26,9 @@ pub type WaterBalance {
   claim if meters.is_faultless(@supply) { counted(@supply) == @supplied.units }
   claim @towers.sum(tower => tower.intake.units) <= @supplied.units
 
+  // A saved bill is tested against this as it's read, since a row is printed indented by its depth.
+  claim meters.are_nested(@supply, 0) and meters.are_nested(@drains, 0)
+
 pub WaterBalance is Json
 
 pub fn WaterBalance.credited(self) -> Volume {
