@@ -17,7 +17,7 @@ type Grace = Int where 0 <= it <= 3
 // What happens at a meter on one day. The water passes first, and it may be read before any new
 // register is fitted or after. A slip is added to the register's real figure.
 data Visit { liters: Liters, new_register: Liters?, is_read: Bool, is_read_first: Bool, slip: Slip }
-type Slip = nothing | nothing_again | listed_twice | low_reading | low_from
+type Slip = nothing | nothing_again | listed_twice | low_reading | low_from | low_as_well
 
 // One drain meter's readings and resets, with the water that has really passed it by each day.
 data Diary { readings: List<Reading>, resets: List<Reset>, passed: List<Int> }
@@ -50,6 +50,10 @@ fn diary_of(visits: [Visit; 12], has_slips: Bool) -> Diary {
     for _ in 0..copies {
       diary.readings.insert(0, reading("m", at + 1, Quantity.units(shown)))
     }
+
+    if slip == :low_as_well {
+      diary.readings.insert(0, reading("m", at + 1, Quantity.units(real / 2)))
+    }
   }
 
   diary
@@ -71,10 +75,18 @@ fn Diary.row(self, start: Int, end: Int, grace: Grace) -> Flow {
   }).water_balance.drains[0]
 }
 
-fn Diary.register_on(self, number: Int) -> Int? {
-  shown = (try @readings.first_where(each => each.date.day == number)).register
-  reset = @resets.first_where(each => each.date.day == number and each.from == shown)
-  (reset?.to else shown).units
+fn Diary.figures_on(self, number: Int) -> List<Int> {
+  @readings.filter(each => each.date.day == number).map(shown => {
+    reset = @resets.first_where(each => each.date.day == number and each.from == shown.register)
+    (reset?.to else shown.register).units
+  })
+}
+
+fn Diary.register_on(self, number: Int) -> Int? { @figures_on(number).first() }
+
+fn Diary.dispute_on(self, number: Int) -> Text? {
+  figures = @figures_on(number)
+  if figures.min() == figures.max() { none } else { "has different readings on {day(number)}" }
 }
 
 fn Diary.day_used(self, due: Int, grace: Grace) -> Int? {
@@ -87,19 +99,24 @@ fn Diary.day_used(self, due: Int, grace: Grace) -> Int? {
   none
 }
 
-// Follows the register day by day. Returns the volume, or else the day on which it ran backward.
-fn Diary.follow(self, opened: Int, closed: Int) -> (Int?, Int?) {
+// Follows the register day by day. Returns the volume, or else the first thing that's wrong.
+fn Diary.follow(self, opened: Int, closed: Int) -> (Int?, Text?) {
+  if @dispute_on(opened) is some(dispute) { return (none, dispute) }
+
   var last = @register_on(opened) else panic("it was read then")
   var liters = 0
   for number in opened + 1..=closed {
+    if @dispute_on(number) is some(dispute) { return (none, dispute) }
+
+    backward = "has run backward on {day(number)}"
     if @resets.first_where(each => each.date.day == number) is some(reset) {
-      if reset.from.units < last { return (none, number) }
+      if reset.from.units < last { return (none, backward) }
       liters += reset.from.units - last
       last = reset.to.units
     }
 
     register = @register_on(number) else continue
-    if register < last { return (none, number) }
+    if register < last { return (none, backward) }
     liters += register - last
     last = register
   }
@@ -120,12 +137,11 @@ test "a meter shows what following its register day by day gives" (
   if diary.day_used(start, grace) is some(opened)
       and diary.day_used(end, grace) is some(closed)
       and opened != closed {
-    (liters, backward_on) = diary.follow(opened, closed)
+    (liters, wrong) = diary.follow(opened, closed)
     expect row.metered?.units == liters
     if not has_slips { expect liters == diary.passed[closed] - diary.passed[opened] }
-    if backward_on is some(number) {
-      expect row.fault is some(:unread(defect))
-        and defect.text() == "has run backward on {day(number)}"
+    if wrong is some(why) {
+      expect row.fault is some(:unread(defect)) and defect.text() == why
     } else {
       expect (row.opening_stand_in else day(start), row.closing_stand_in else day(end))
         == (day(opened), day(closed))

@@ -1,6 +1,7 @@
 // Draws a site's readings, resets and samples, and enters them again in other ways that mean the
 // same. There are few days and figures, so that entries often share a date, tie or disagree.
 import json
+import random
 import ./bill
 import ./fixtures { city_tariff, day, july, meter, reading, sample, tower_meter }
 import ./quantities { Concentration, Volume }
@@ -76,4 +77,12 @@ test "repeating readings, resets and samples changes nothing" (
   repeat_some(edit repeated.resets, picks)
   repeat_some(edit repeated.samples, picks)
   expect entries.outcome(repeated) == entries.outcome(site)
+}
+
+test "reordering the readings and resets changes nothing" (entries: Entries, seed: u64) {
+  site = entries.site()
+  var shuffled = copy site, rng = random.new(seed)
+  rng.shuffle(edit shuffled.readings)
+  rng.shuffle(edit shuffled.resets)
+  expect entries.outcome(shuffled) == entries.outcome(site)
 }

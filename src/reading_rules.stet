@@ -32,7 +32,7 @@ pub spec fn is_last_before(reading: Reading, reset: Reset) -> Bool {
 }
 
 // There's a volume just if the readings are sound. Otherwise the defect that's reported is really
-// there.
+// there, and no contradiction comes before it.
 pub spec fn follows_from(usage: Usage, history: History) -> Bool {
   match usage {
     :measured(measurement) => is_sound(history) and is_measurement_of(measurement, history)
@@ -174,7 +174,7 @@ spec fn runs_backward(earlier: Entry, later: Entry, entries: [Entry]) -> Bool {
 
 pub spec fn is_in(defect: Defect, history: History) -> Bool {
   if span_of(history) is some(span) {
-    is_among(defect, entries_in(history.readings, history.resets, span))
+    is_first_among(defect, entries_in(history.readings, history.resets, span))
   } else {
     defect.kind == :missing
       and (defect.date == history.period.start or defect.date == history.period.end)
@@ -182,11 +182,20 @@ pub spec fn is_in(defect: Defect, history: History) -> Bool {
   }
 }
 
-pub spec fn is_among(defect: Defect, entries: [Entry]) -> Bool {
+pub spec fn is_first_among(defect: Defect, entries: [Entry]) -> Bool {
   opaque
-  any a in entries {
+  (any a in entries {
     any b in entries { is_between(defect, a, b, entries) }
-  }
+  })
+    and every a in entries {
+      every b in entries { agree(a, b, entries) or comes_no_later(defect, a, b) }
+    }
+}
+
+// The earliest date comes first. On one date, different figures come before one that runs backward.
+spec fn comes_no_later(defect: Defect, earlier: Entry, later: Entry) -> Bool {
+  defect.date < later.date
+    or (defect.date == later.date and (defect.kind == :conflicting or not conflict(earlier, later)))
 }
 
 spec fn is_between(defect: Defect, earlier: Entry, later: Entry, entries: [Entry]) -> Bool {

@@ -7,7 +7,8 @@ import ./meters { Meter }
 import ./quantities { Percent, Quantity, TooLarge, Volume }
 import ./reading_rules {
   History, advance, agree, all_agree, applies, are_reset_dates, as_counted, carried_in, entries_in,
-  follows_from, is_among, is_before, is_last_before, is_sound, nearest_date, register_on, span_of,
+  follows_from, is_first_among, is_before, is_last_before, is_sound, nearest_date, register_on,
+  span_of,
 }
 import ./repeats { distinct, have_same_items, without_repeats }
 import ./site { Site }
@@ -257,7 +258,7 @@ fn Entry.coincides_with(self, other: Entry) -> Bool {
 fn first_contradiction(log: [Entry]) -> Defect? {
   proved require is_in_order(log)
   claim (result is none) == all_agree(log)
-  claim if result is some(defect) { is_among(defect, log) }
+  claim if result is some(defect) { is_first_among(defect, log) }
 
   for at in 1..log.size {
     invariant every a in log.first_items(at) {

@@ -83,7 +83,7 @@ proof fn same_entries_agree(log: [Entry], entries: [Entry]) {
   require every entry: Entry { log.has(entry) == entries.has(entry) }
   claim all_agree(log) == all_agree(entries)
   claim every defect: Defect {
-    if is_among(defect, log) { is_among(defect, entries) }
+    if is_first_among(defect, log) { is_first_among(defect, entries) }
   }
 
   prove every a: Entry {
