@@ -26,7 +26,7 @@
 14. A fallback minimum changes no measured tower's credit, and never raises a bill's total.
 15. A reading that's dated on one of its meter's resets, and shows exactly that reset's `from`, counts
     as that reset's `to`. Any other reading on a reset's date is the new register's.
-16. Repeating a reading, a reset or a sample changes nothing on the bill.
+16. Repeating a reading, a reset or a sample, or reordering the readings, changes nothing on the bill.
 17. A tower that has some intake and no discharge always has a warning.
 18. Every bill that the program saved still reads. One whose depths can't be those of nested meters is
     refused.
@@ -41,8 +41,10 @@
   names the end of the period that has nothing near enough, the first if both have nothing. Where one
   date would be both, it names the period's first date, unless the meter was read on that.
 - A meter is also unread if it has two different readings on one date, or runs backward, from its
-  opening date through its closing date. Its other readings are ignored. The earliest defect is the
-  one that's reported.
+  opening date through its closing date. Its other readings are ignored. The defect on the earliest
+  date is the one that's reported.
+- Two different readings on one date are reported as that, even if one of them, or a reset on that
+  date, also runs backward.
 - A reset applies if it's dated after the opening reading and no later than the closing one. Others
   add no water, but a reading of one's `from` still counts as its `to`. A reset never stands in for a
   reading.
@@ -52,8 +54,8 @@
   that applies. A register that rolled over or was replaced, and has no reset, counts as running
   backward if it shows less, and otherwise isn't noticed.
 - A reading or a `from` that's below the previous reading or `to` has run backward, on its own date.
-- A repeated reset counts once. Two different ones that apply on one date are reported as different
-  readings, even if one of them also runs backward.
+- Two different resets that apply on one date are reported as different readings, even if one of them
+  also runs backward.
 - Samples before the period's first date, or on or after its last, belong to other bills and are
   ignored. The bill counts them. The ids in ignored samples, readings and resets still have to be known.
 - Each of a tower's different samples counts equally in the mean. A repeated one is listed where it

@@ -148,7 +148,8 @@ end at the `Bill`.
   tariff's grace. The earlier wins a tie, and the utility's meters get no grace.
 - A meter is *read* just if it opens and closes on different dates, and none of its readings or resets
   from one to the other conflict or run backward. Otherwise it's *unread*, and the defect that's
-  reported is really there.
+  reported is really there. If it's a contradiction, it's the one on the earliest date, and on that
+  date different figures come before one that runs backward.
 - A read meter's untrimmed volume is its closing reading less its opening one, plus `from` less `to`
   for each reset that applies, counting a repeated one once.
 - A meter that's read in two adjoining periods is read over both, and its untrimmed volumes add up,
@@ -238,7 +239,10 @@ different days, so its credit can exceed what entered it in the period itself.
   readings, with lost, conflicting and backward ones, and with one meter that shows a wrong volume.
 - That the ceiling, which is defined from the outfalls up, is what the three steps in NOTES.md give.
 - That a read meter's volume is never negative, and that with resets it's the water that really
-  passed, whether it was read before a reset or after. Which defect is reported, if a meter has several.
+  passed, whether it was read before a reset or after. Which end of the period is named, if a meter
+  lacks both readings.
+- That repeating a reading, a reset or a sample, or reordering the readings or resets, leaves the whole
+  bill as it was.
 - That `TooLarge` is only given for a number that doesn't fit, which reason a refused site is given,
   and that a damaged site file causes no crash.
 - The factors that turn a volume and a concentration into a mass.

@@ -161,7 +161,7 @@ pub spec fn agree(a: Entry, b: Entry, entries: [Entry]) -> Bool {
   not conflict(a, b) and not runs_backward(a, b, entries)
 }
 
-spec fn conflict(a: Entry, b: Entry) -> Bool {
+pub spec fn conflict(a: Entry, b: Entry) -> Bool {
   a.date == b.date and a.is_reading == b.is_reading and a != b
 }
 

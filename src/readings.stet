@@ -6,9 +6,9 @@ import time { Date, days_between }
 import ./meters { Meter }
 import ./quantities { Percent, Quantity, TooLarge, Volume }
 import ./reading_rules {
-  History, advance, agree, all_agree, applies, are_reset_dates, as_counted, carried_in, entries_in,
-  follows_from, is_first_among, is_before, is_last_before, is_sound, nearest_date, register_on,
-  span_of,
+  History, advance, agree, all_agree, applies, are_reset_dates, as_counted, carried_in, conflict,
+  entries_in, follows_from, is_first_among, is_before, is_last_before, is_sound, nearest_date,
+  register_on, span_of,
 }
 import ./repeats { distinct, have_same_items, without_repeats }
 import ./site { Site }
@@ -255,6 +255,8 @@ fn Entry.coincides_with(self, other: Entry) -> Bool {
   @date == other.date and @is_reading == other.is_reading
 }
 
+// On one date, different figures are reported before one that runs backward, so that the order in
+// which they were listed makes no difference.
 fn first_contradiction(log: [Entry]) -> Defect? {
   proved require is_in_order(log)
   claim (result is none) == all_agree(log)
@@ -270,14 +272,21 @@ fn first_contradiction(log: [Entry]) -> Defect? {
     if later.coincides_with(earlier) {
       if later != earlier { return Defect { kind: :conflicting, date: later.date } }
     } else if later.before < earlier.after {
-      // Two different resets are reported as that, whichever of them was listed first.
-      is_disputed = not later.is_reading
-        and log.get(at + 1) is some(next)
-        and next.coincides_with(later)
-        and next != later
-      return Defect { kind: if is_disputed { :conflicting } else { :backward }, date: later.date }
+      kind: DefectKind = if is_disputed(log, later.date) { :conflicting } else { :backward }
+      return Defect { kind, date: later.date }
     }
   }
 
   none
+}
+
+// The date has two different readings, or two different resets.
+fn is_disputed(log: [Entry], date: Date) -> Bool {
+  claim result == any a in log {
+    any b in log { b.date == date and conflict(a, b) }
+  }
+
+  readings = log.filter(entry => entry.date == date and entry.is_reading)
+  resets = log.filter(entry => entry.date == date and not entry.is_reading)
+  readings.any(entry => entry != readings[0]) or resets.any(entry => entry != resets[0])
 }
