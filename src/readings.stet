@@ -143,7 +143,6 @@ pub fn usage(readings: [Reading], resets: [Reset], period: Period, grace_days: G
 
   // Most meters have no resets, and then their readings needn't be copied.
   counted: [Reading] = if resets.is_empty() { readings } else { on_new_registers(readings, resets) }
-  proof no_resets_move_nothing(readings, resets)
   spec history = History { readings: as_counted(readings, resets), resets, period, grace_days }
   proof same_readings_are_as_near(counted, history.readings, period.start, grace_days)
   proof same_readings_are_as_near(counted, history.readings, period.end, grace_days)

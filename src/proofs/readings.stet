@@ -64,7 +64,6 @@ proof fn kept_and_moved_are_all(
 
   counted_readings_are_listed(readings, resets)
   prove every figure in kept { as_counted(readings, resets).has(figure) }
-  prove every reset in read_out { as_counted(readings, resets).has(reset.reading_of(reset.to)) }
   prove every reset in read_out { moved.has(reset.reading_of(reset.to)) }
   prove every figure in as_counted(readings, resets) { kept.has(figure) or moved.has(figure) }
 }
