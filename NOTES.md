@@ -1,10 +1,9 @@
 # Notes
 
 ## Open questions about the spec
-- Does the utility grant the whole fallback minimum to a tower whose intake is less than it? The
-  ticket that added the minimum names no exception, but SPEC.md and rule 1 forbid a credit above the
-  intake, so the credit stops there. With a minimum of 500, a tower that took in 300 gets 300, and one
-  whose only intake meter is unread gets nothing. Granting more would mean giving up rules 1 and 5.
+- If a date has two different readings, and also a reset whose `from` runs backward, which should the
+  note name? The reset comes first in the day, but only a defect on an earlier date is said to come
+  before different readings. So the note says "has different readings". No figure depends on it.
 
 ## Rules that must always hold
 1. A tower is never credited with more water than entered it, as far as its meters can tell.

@@ -1,5 +1,8 @@
 # Reviews
 
+The owner has since decided all the cases below. Cases 1 and 3 now bring a warning where the discharge
+is 0. Cases 10, 15 and 16 were faults and are fixed, as is the absurd `depth`. The rest stand as built.
+
 ## 2027-01-07, after the fallback's minimum
 
 **No bug found.**
