@@ -1,10 +1,5 @@
 # Notes
 
-## Open questions about the spec
-- If a date has two different readings, and also a reset whose `from` runs backward, which should the
-  note name? The reset comes first in the day, but only a defect on an earlier date is said to come
-  before different readings. So the note says "has different readings". No figure depends on it.
-
 ## Rules that must always hold
 1. A tower is never credited with more water than entered it, as far as its meters can tell.
 2. Water that passes through nested meters is counted once.
