@@ -1,27 +1,25 @@
 // A bill's rows say how each meter was read and trimmed, so nobody has to parse its notes.
 import json
-import waterbill { Bill, Site, Tariff }
-import ./plant { bill_for, date, plant_site }
+import waterbill { Bill, Site, Tariff, calculate }
+import ./helpers/sites { date, plant_site }
+import ./helpers/tariffs { lenient_tariff }
 
-const example_site: Str = embed "../examples/as-read/site.json"
-const example_tariff: Str = embed "../examples/as-read/tariff.json"
+const as_read_site: Str = embed "../examples/as-read/site.json"
+const as_read_tariff: Str = embed "../examples/as-read/tariff.json"
 
-fn example_bill() -> Bill {
-  waterbill.calculate(
-    json.decode_strict<Site>(example_site),
-    json.decode_strict<Tariff>(example_tariff),
-  )
+fn as_read_bill() -> Bill {
+  calculate(json.decode_strict<Site>(as_read_site), json.decode_strict<Tariff>(as_read_tariff))
 }
 
 test "a caller gets each stand-in, reset and trim without the text" {
-  row = example_bill().water_balance.supply[2]
+  row = as_read_bill().water_balance.supply[2]
   expect (row.meter, row.metered, row.trimmed_to) == ("in-A", 3000, 2993.75)
   expect (row.opening_stand_in, row.closing_stand_in) == (date("06-29"), date("08-03"))
   expect row.reset_dates == [date("08-02")]
 }
 
 test "so does a reader of the JSON" {
-  printed = json.parse(json.encode(example_bill()))
+  printed = json.parse(json.encode(as_read_bill()))
   rows = printed.at("water_balance").at("supply")
   expect rows.item(1).json()
     == `{"meter":"plant","depth":1,"metered":4790.000,"counted":0.000,"reset_dates":[]}`
@@ -32,12 +30,12 @@ test "so does a reader of the JSON" {
 }
 
 test "a saved bill keeps them" {
-  bill = example_bill()
+  bill = as_read_bill()
   expect waterbill.render(json.decode_strict<Bill>(json.encode(bill))) == waterbill.render(bill)
 }
 
 test "a bill that was saved without these fields can still be read" {
-  bill = bill_for(plant_site())
+  bill = calculate(plant_site(), lenient_tariff())
   saved = json.encode(bill).replace(`,"reset_dates":[]`, "")
   expect ["stand_in", "reset", "trimmed"].all(name => not saved.contains(name))
   expect waterbill.render(json.decode_strict<Bill>(saved)) == waterbill.render(bill)

@@ -2,8 +2,8 @@
 // to build every input, read every part of a bill, and tell the refusals apart.
 import time { Date }
 import waterbill {
-  Bill, Block, Defect, FaultyMeter, FixedCharge, Limit, LineKind, Meter, Period, Reading, Sample,
-  Site, SiteError, Tariff, TooLarge, Volume, calculate,
+  Block, Defect, FaultyMeter, FixedCharge, Limit, LineKind, Meter, Period, Reading, Sample, Site,
+  SiteError, Tariff, TooLarge, Volume, calculate,
 }
 
 fn day(number: Int) -> Date { Date.of(2026, 7, number) else panic("July has that day") }
@@ -24,8 +24,8 @@ fn site_using(volume: Volume) -> Site {
   }
 }
 
-fn bill_for(site: Site) -> Bill {
-  calculate(site, Tariff {
+fn flat_tariff() -> Tariff {
+  Tariff {
     name: "Flat",
     units: :m3,
     fixed_charges: [FixedCharge { name: "Service", amount: 50 }],
@@ -33,11 +33,11 @@ fn bill_for(site: Site) -> Bill {
     sewer_rate: 2,
     fallback_credit_percent: 20,
     strength_limits: [Limit { substance: "TDS", mg_per_l: 1000, rate: 0.5 }],
-  })
+  }
 }
 
 test "a caller can build a site and a tariff, and read their bill" {
-  bill = bill_for(site_using(100))
+  bill = calculate(site_using(100), flat_tariff())
   expect bill.lines.map(line => (line.kind, line.amount)) == [
     (LineKind.fixed, 50),
     (LineKind.water, 10_000),
@@ -58,6 +58,9 @@ test "a caller can build a site and a tariff, and read their bill" {
 }
 
 test "a caller can tell why there's no bill" {
-  expect bill_for(Site { ..site_using(100), towers: [] }) fails SiteError.unknown_tower("A")
-  expect bill_for(site_using(9_000_000_000_000_000)) fails TooLarge {}
+  expect calculate(
+    Site { ..site_using(100), towers: [] },
+    flat_tariff(),
+  ) fails SiteError.unknown_tower("A")
+  expect calculate(site_using(9_000_000_000_000_000), flat_tariff()) fails TooLarge {}
 }

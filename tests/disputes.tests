@@ -1,14 +1,15 @@
 // Two different readings on one date are reported as that, in whatever order they're listed.
-import waterbill { Defect, Reset, SiteError, Volume }
-import ./outfall { bill_for }
-import ./plant { date, notes, plant_site, read_as, reset }
+import waterbill { Defect, Reset, SiteError, Volume, calculate }
+import ./helpers/bills { notes }
+import ./helpers/sites { date, plant_site, read_as, reset }
+import ./helpers/tariffs { example_tariff }
 
 // The meter opens at 1,000. Its bill is always that for a meter that's unread.
 fn note_on_out_b(later: [(Str, Volume)], take resets: List<Reset> = []) -> Text {
   var site = plant_site()
   site.resets = resets
   read_as(edit site, "out-B", [("07-01", Volume(1000))] + later)
-  bill = bill_for(site)
+  bill = calculate(site, example_tariff())
   expect bill.total == 40_361.10
   notes(bill)[0]
 }
@@ -38,5 +39,5 @@ test "the utility's meter is refused for its different readings, in either order
   var site = plant_site()
   read_as(edit site, "main", [("07-01", 1000), ("08-01", first), ("08-01", second)])
   defect = Defect { kind: :conflicting, date: date("08-01") }
-  expect bill_for(site) fails SiteError.utility_meter_unread("main", defect)
+  expect calculate(site, example_tariff()) fails SiteError.utility_meter_unread("main", defect)
 }

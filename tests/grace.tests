@@ -1,10 +1,11 @@
 // A reading that's a few days off stands in for the one that was due.
-import waterbill { Defect, Site, SiteError, Tariff }
-import ./outfall { tds_sample }
-import ./plant { bill_for, date, lenient_tariff, notes, plant_site, read_as }
+import waterbill { Defect, Site, SiteError, Tariff, calculate }
+import ./helpers/bills { notes }
+import ./helpers/sites { date, plant_site, read_as, tds_sample }
+import ./helpers/tariffs { lenient_tariff }
 
 test "meters that are read on the period's dates need no note" {
-  bill = bill_for(plant_site())
+  bill = calculate(plant_site(), lenient_tariff())
   expect (bill.total, notes(bill)) == (32_589.04, [])
 }
 
@@ -16,7 +17,7 @@ fn read_off_schedule() -> Site {
 }
 
 test "a tower whose meters are read within the grace is measured" {
-  bill = bill_for(read_off_schedule())
+  bill = calculate(read_off_schedule(), lenient_tariff())
   tower = bill.water_balance.towers[0]
   expect (tower.credit, tower.problems, bill.total) == (2300, [], 33_304.04)
   expect notes(bill) == [
@@ -26,8 +27,7 @@ test "a tower whose meters are read within the grace is measured" {
 }
 
 test "a reading that's a day beyond the grace leaves its meter unread" {
-  bill =
-    waterbill.calculate(read_off_schedule(), Tariff { ..lenient_tariff(), reading_grace_days: 2 })
+  bill = calculate(read_off_schedule(), Tariff { ..lenient_tariff(), reading_grace_days: 2 })
   expect (bill.water_balance.towers[0].credit, bill.total) == (725, 45_668.67)
   expect notes(bill) == [
     "meter in-A was read on 2026-07-31 in place of 2026-08-01.",
@@ -40,13 +40,13 @@ test "a reading that's a day beyond the grace leaves its meter unread" {
 test "an unread meter has no note for the stand-in that it does have" {
   var site = plant_site()
   read_as(edit site, "plant", [("06-30", 0)])
-  expect notes(bill_for(site)) == ["meter plant has no reading on 2026-08-01."]
+  expect notes(calculate(site, lenient_tariff())) == ["meter plant has no reading on 2026-08-01."]
 }
 
 test "the utility's meter gets no grace" {
   var site = read_off_schedule()
   read_as(edit site, "main", [("07-01", 0), ("07-31", 5200)])
-  expect bill_for(site) fails SiteError.utility_meter_unread("main", Defect {
+  expect calculate(site, lenient_tariff()) fails SiteError.utility_meter_unread("main", Defect {
     kind: :missing,
     date: date("08-01"),
   })
@@ -55,7 +55,7 @@ test "the utility's meter gets no grace" {
 test "nor does a sample" {
   var site = plant_site()
   read_as(edit site, "out-A", [("06-29", 0), ("08-03", 600)])
-  for day in ["2026-06-30", "2026-08-02"] { site.samples.push(tds_sample("A", day, 9000)) }
-  bill = bill_for(site)
+  for day in ["06-30", "08-02"] { site.samples.push(tds_sample("A", day, 9000)) }
+  bill = calculate(site, lenient_tariff())
   expect (bill.samples_outside_period, bill.total) == (2, 32_589.04)
 }

@@ -1,18 +1,18 @@
 // What's entered twice counts once.
-import waterbill { Sample, Site }
-import ./outfall { bill_for, tds_sample }
-import ./plant { plant_site }
+import waterbill { Sample, Site, calculate }
+import ./helpers/sites { plant_site, tds_sample }
+import ./helpers/tariffs { example_tariff }
 
 // Tower A also has a sample of 1,200 on each of these days, and B has one twice before the period.
 fn with_weak_samples(days: [Str]) -> Site {
   var site = plant_site()
-  for day in days { site.samples.push(tds_sample("A", "2026-{day}", 1200)) }
-  for _ in 0..2 { site.samples.push(tds_sample("B", "2026-06-30", 9000)) }
+  for day in days { site.samples.push(tds_sample("A", day, 1200)) }
+  for _ in 0..2 { site.samples.push(tds_sample("B", "06-30", 9000)) }
   site
 }
 
 test "a repeated sample counts once, in the period or outside it" {
-  bill = bill_for(with_weak_samples(["07-22", "07-22", "07-22"]))
+  bill = calculate(with_weak_samples(["07-22", "07-22", "07-22"]), example_tariff())
   expect bill.strengths[0].samples_mg_per_l == [2200, 1200]
   expect bill.strengths[0].mean() == 1700
   expect bill.lines.first_where(line => line.subject == "tower A, TDS")?.amount == 120.10
@@ -22,7 +22,7 @@ test "a repeated sample counts once, in the period or outside it" {
 }
 
 test "equal results on different days all count" {
-  bill = bill_for(with_weak_samples(["07-22", "07-23", "07-24"]))
+  bill = calculate(with_weak_samples(["07-22", "07-23", "07-24"]), example_tariff())
   expect (bill.strengths[0].samples_mg_per_l.size, bill.strengths[0].excess_mass) == (4, 0)
   expect bill.total == 32_168.70
 }
@@ -34,6 +34,6 @@ test "so do samples on one day that differ only in their tower, substance or con
     Sample { ..usual, substance: "chloride" },
     Sample { ..usual, mg_per_l: 2200.0001 },
   ])
-  expect bill_for(site).strengths.map(row => row.samples_mg_per_l)
+  expect calculate(site, example_tariff()).strengths.map(row => row.samples_mg_per_l)
     == [[2200, 2200.0001], [2200], [2200], []]
 }

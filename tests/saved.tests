@@ -1,11 +1,11 @@
 // A saved bill that's been damaged is refused when it's read, before it can stop a program.
 import json
 import tasks
-import waterbill { Bill }
-import ./outfall { bill_for }
-import ./plant { plant_site, read_as, reset, show }
+import waterbill { Bill, calculate }
+import ./helpers/sites { plant_site, read_as, reset, show }
+import ./helpers/tariffs { example_tariff, lenient_tariff }
 
-fn saved_bill() -> Text { json.encode(bill_for(plant_site())) }
+fn saved_bill() -> Text { json.encode(calculate(plant_site(), example_tariff())) }
 
 fn with_depth(meter: Str, before: Int, after: Int) -> Text {
   row = `{"meter":` + json.quote(meter) + `,"depth":`
@@ -17,7 +17,7 @@ fn with_depth(meter: Str, before: Int, after: Int) -> Text {
 test "a saved bill reads back, and prints as it first did" {
   bill = json.decode_strict<Bill>(saved_bill())
   expect bill.water_balance.supply.map(row => row.depth) == [0, 1, 2, 2]
-  expect waterbill.render(bill) == waterbill.render(bill_for(plant_site()))
+  expect waterbill.render(bill) == waterbill.render(calculate(plant_site(), example_tariff()))
 }
 
 test "a row can't be more than one deeper than the row before it" {
@@ -67,7 +67,7 @@ fn eventful_bill() -> Text {
   site.resets = [reset("in-A", "07-15", 100_000, 0)]
   show(edit site, "plant", 4790)
   read_as(edit site, "out-B", [])
-  json.encode(plant.bill_for(site))
+  json.encode(calculate(site, lenient_tariff()))
 }
 
 test "whichever number is altered, a saved bill is refused or prints in little time and memory" {

@@ -1,81 +1,81 @@
 // A bill says so when its figures look wrong, and leaves them as they are.
 import json
-import waterbill { Bill, Meter }
-import ./outfall { bill_for, site_of, tds_sample }
-
-// No tower here has a chloride sample, and the warnings come after the notes that say so.
-fn warnings(bill: Bill) -> List<Text> {
-  text = waterbill.render(bill)
-  lines = text.lines()
-  last_other = lines.find_last_where(line => line.contains("has no chloride sample"))
-    else panic("that note is always there")
-  lines[last_other + 1..].map(line => Text(line))
-}
+import time { Date }
+import waterbill { Bill, Meter, Sample, calculate }
+import ./helpers/bills { warnings }
+import ./helpers/sites { outfall_site, read_as, tds_sample }
+import ./helpers/tariffs { example_tariff }
 
 test "a stuck drain meter keeps its credit, with a warning" {
-  bill = bill_for(site_of(["A"], [("outfall", 1000), ("A-out", 0)]))
+  bill = calculate(outfall_site(["A"], [("outfall", 1000), ("A-out", 0)]), example_tariff())
   tower = bill.water_balance.towers[0]
   expect (tower.credit, tower.problems, bill.total) == (1000, [], 4262.50)
   expect warnings(bill) == [
-    "Note: tower A drained nothing, so check its drain meters.",
-    "Note: the drains show 1,000.000 kgal more than the supply less the credits.",
+    "tower A drained nothing, so check its drain meters.",
+    "the drains show 1,000.000 kgal more than the supply less the credits.",
   ]
 }
 
 test "a tower that's unread on both sides has no credit and no surcharge, with a warning" {
-  var site = site_of(["A"], [("outfall", 100)])
-  site.readings.retain(reading => reading.meter != "A-in")
-  bill = bill_for(site)
+  var site = outfall_site(["A"], [("outfall", 100)])
+  read_as(edit site, "A-in", [])
+  bill = calculate(site, example_tariff())
   expect (bill.water_balance.credited(), bill.strengths[0].excess_mass) == (0, 0)
   expect bill.total == 11_412.50
   expect warnings(bill)
-    == ["Note: tower A is soundly metered on neither side, so its surcharges may be too low."]
+    == ["tower A is soundly metered on neither side, so its surcharges may be too low."]
+}
+
+fn misdated_sample(year: Int) -> Sample {
+  Sample {
+    ..tds_sample("A", "07-15", 9000),
+    date: Date.of(year, 7, 15) else panic("that's a date"),
+  }
 }
 
 test "samples outside the period are counted, including one on its last date" {
-  var site = site_of(["A"], [("outfall", 200), ("A-out", 200)])
-  for day in ["2025-07-15", "2026-08-01"] { site.samples.push(tds_sample("A", day, 9000)) }
-  bill = bill_for(site)
+  var site = outfall_site(["A"], [("outfall", 200), ("A-out", 200)])
+  site.samples.append([misdated_sample(2025), tds_sample("A", "08-01", 9000)])
+  bill = calculate(site, example_tariff())
   expect (bill.lines.last()?.amount, bill.total) == (200.16, 5892.66)
-  expect warnings(bill) == ["Note: samples dated outside the period, and not used: 2."]
+  expect warnings(bill) == ["samples dated outside the period, and not used: 2."]
 }
 
 test "the drains may not show even 0.001 more than the supply less the credits" {
-  bill = bill_for(site_of(["A"], [("outfall", 200.001), ("A-out", 200)]))
+  bill = calculate(outfall_site(["A"], [("outfall", 200.001), ("A-out", 200)]), example_tariff())
   expect bill.total == 5892.66
-  expect warnings(bill)
-    == ["Note: the drains show 0.001 kgal more than the supply less the credits."]
+  expect warnings(bill) == ["the drains show 0.001 kgal more than the supply less the credits."]
 }
 
 test "a fallback credit counts against the drains too" {
-  expect warnings(bill_for(site_of(["A"], [("outfall", 900)])))
-    == ["Note: the drains show 150.000 kgal more than the supply less the credits."]
+  expect warnings(calculate(outfall_site(["A"], [("outfall", 900)]), example_tariff()))
+    == ["the drains show 150.000 kgal more than the supply less the credits."]
 }
 
 test "a drain meter that's in doubt brings no warning by itself" {
-  var nested = site_of(["A"], [("outfall", 100), ("second", 40)])
+  var nested = outfall_site(["A"], [("outfall", 100), ("second", 40)])
   nested.drain_meters[0].submeters.push(Meter { id: "second", tower: "A" })
-  var apart = site_of(["A"], [("outfall", 100)])
+  var apart = outfall_site(["A"], [("outfall", 100)])
   apart.drain_meters.push(Meter { id: "second", tower: "A" })
   sites = [
-    site_of(["A"], []),
-    site_of(["A"], [("outfall", 100)]),
-    site_of(["A"], [("outfall", 190), ("A-out", 200)]),
-    site_of(["A", "B"], [("outfall", 500)]),
-    site_of(["A", "B"], [("outfall", 500), ("B-out", 300)]),
+    outfall_site(["A"], []),
+    outfall_site(["A"], [("outfall", 100)]),
+    outfall_site(["A"], [("outfall", 190), ("A-out", 200)]),
+    outfall_site(["A", "B"], [("outfall", 500)]),
+    outfall_site(["A", "B"], [("outfall", 500), ("B-out", 300)]),
     nested,
     apart,
   ]
 
-  for site in sites { expect warnings(bill_for(site)) == [] }
+  for site in sites { expect warnings(calculate(site, example_tariff())) == [] }
 }
 
 // A's meters are both unread, B's drain meter stuck, and a sample has the wrong year.
 fn suspect_bill() -> Bill {
-  var site = site_of(["A", "B"], [("outfall", 1200), ("B-out", 0)])
-  site.readings.retain(reading => reading.meter != "A-in")
-  site.samples.push(tds_sample("A", "2062-07-15", 9000))
-  bill_for(site)
+  var site = outfall_site(["A", "B"], [("outfall", 1200), ("B-out", 0)])
+  read_as(edit site, "A-in", [])
+  site.samples.push(misdated_sample(2062))
+  calculate(site, example_tariff())
 }
 
 test "a caller gets each warning without the text" {
@@ -99,7 +99,7 @@ test "so does a reader of the JSON" {
 }
 
 test "a bill that was saved without the warnings' fields can still be read" {
-  bill = bill_for(site_of(["A"], []))
+  bill = calculate(outfall_site(["A"], []), example_tariff())
   var saved = json.encode(bill)
   fields = [
     `,"drained_nothing":false`,
