@@ -1,15 +1,7 @@
 // A bill's rows say how each meter was read and trimmed, so nobody has to parse its notes.
 import json
-import waterbill { Bill, Site, Tariff, calculate }
-import ./helpers/sites { date, plant_site }
-import ./helpers/tariffs { lenient_tariff }
-
-const as_read_site: Str = embed "../examples/as-read/site.json"
-const as_read_tariff: Str = embed "../examples/as-read/tariff.json"
-
-fn as_read_bill() -> Bill {
-  calculate(json.decode_strict<Site>(as_read_site), json.decode_strict<Tariff>(as_read_tariff))
-}
+import ./helpers/bills { as_read_bill }
+import ./helpers/sites { date }
 
 test "a caller gets each stand-in, reset and trim without the text" {
   row = as_read_bill().water_balance.supply[2]
@@ -27,16 +19,4 @@ test "so does a reader of the JSON" {
     == `{"meter":"in-A","depth":2,"tower":"A","metered":3000.000,"counted":2993.750,`
       + `"opening_stand_in":"2026-06-29","closing_stand_in":"2026-08-03",`
       + `"reset_dates":["2026-08-02"],"trimmed_to":2993.750}`
-}
-
-test "a saved bill keeps them" {
-  bill = as_read_bill()
-  expect waterbill.render(json.decode_strict<Bill>(json.encode(bill))) == waterbill.render(bill)
-}
-
-test "a bill that was saved without these fields can still be read" {
-  bill = calculate(plant_site(), lenient_tariff())
-  saved = json.encode(bill).replace(`,"reset_dates":[]`, "")
-  expect ["stand_in", "reset", "trimmed"].all(name => not saved.contains(name))
-  expect waterbill.render(json.decode_strict<Bill>(saved)) == waterbill.render(bill)
 }

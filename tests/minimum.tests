@@ -1,12 +1,11 @@
 // A fallback credit is raised to the tariff's minimum, as far as the tower's intake allows.
 import json
 import waterbill { Bill, LineKind, Tariff, TowerBalance, calculate }
-import ./helpers/bills { credits, notes }
+import ./helpers/bills { credits, notes, raises }
 import ./helpers/sites { add_outfall, plant_site, plant_with_unread, show }
 import ./helpers/tariffs { example_tariff, tariff_with_minimum }
 
 fn tower_b(bill: Bill) -> read TowerBalance { bill.water_balance.towers[1] }
-fn raises(bill: Bill) -> List<Text> { notes(bill).filter(note => note.contains("minimum")) }
 
 test "a fallback below the minimum is raised to it, and less is discharged" {
   bill = calculate(plant_with_unread(["out-B"]), tariff_with_minimum(500))
@@ -119,13 +118,4 @@ test "a caller gets the raise without the text, and so does a reader of the JSON
   expect not towers.item(0).json().contains("credit_raised_from")
   expect towers.item(1).at("credit_raised_from").json() == "450.000"
   expect towers.item(1).at("credit").json() == "500.000"
-}
-
-test "a saved bill keeps the raise, and one that was saved without the field has none" {
-  bill = calculate(plant_with_unread(["out-B"]), tariff_with_minimum(500))
-  saved = json.encode(bill)
-  expect waterbill.render(json.decode_strict<Bill>(saved)) == waterbill.render(bill)
-
-  older = json.decode_strict<Bill>(saved.replace(`"credit_raised_from":450.000,`, ""))
-  expect (credits(older), raises(older)) == ([2400, 500], [])
 }

@@ -1,23 +1,80 @@
-// A saved bill that's been damaged is refused when it's read, before it can stop a program.
+// A saved bill reads back, even if it lacks the fields that were added since. One that's been
+// damaged is refused when it's read, before it can stop a program.
 import json
 import tasks
 import waterbill { Bill, calculate }
-import ./helpers/sites { plant_site, read_as, reset, show }
-import ./helpers/tariffs { example_tariff, lenient_tariff }
+import ./helpers/bills { as_read_bill, credits, raises, warnings }
+import ./helpers/sites {
+  outfall_site, plant_site, plant_with_unread, read_as, reset, show, unread_in_outfall,
+}
+import ./helpers/tariffs { example_tariff, lenient_tariff, tariff_with_minimum }
 
 fn saved_bill() -> Text { json.encode(calculate(plant_site(), example_tariff())) }
+
+test "a saved bill reads back, and prints as it first did" {
+  bill = json.decode_strict<Bill>(saved_bill())
+  expect bill.water_balance.supply.map(row => row.depth) == [0, 1, 2, 2]
+  expect waterbill.render(bill) == waterbill.render(calculate(plant_site(), example_tariff()))
+}
+
+fn expect_printed_as(saved: Str, bill: Bill) {
+  expect waterbill.render(json.decode_strict<Bill>(saved)) == waterbill.render(bill)
+}
+
+test "a saved bill keeps its stand-ins, resets and trims" {
+  bill = as_read_bill()
+  expect_printed_as(json.encode(bill), bill)
+}
+
+test "a bill that was saved without the fields for those can still be read" {
+  bill = calculate(plant_site(), lenient_tariff())
+  saved = json.encode(bill).replace(`,"reset_dates":[]`, "")
+  expect ["stand_in", "reset", "trimmed"].all(name => not saved.contains(name))
+  expect_printed_as(saved, bill)
+}
+
+test "a saved bill keeps a raised credit, and one that was saved without the field has no raise" {
+  bill = calculate(plant_with_unread(["out-B"]), tariff_with_minimum(500))
+  saved = json.encode(bill)
+  expect_printed_as(saved, bill)
+
+  older = json.decode_strict<Bill>(saved.replace(`"credit_raised_from":450.000,`, ""))
+  expect (credits(older), raises(older)) == ([2400, 500], [])
+}
+
+test "a saved bill keeps a warning, and one that was saved without its field has none" {
+  bill = calculate(unread_in_outfall(0), example_tariff())
+  saved = json.encode(bill)
+  expect_printed_as(saved, bill)
+
+  older = json.decode_strict<Bill>(saved.replace(`,"discharge_taken_as_zero":true`, ""))
+  expect (older.total, warnings(older)) == (bill.total, [])
+}
+
+test "a bill that was saved without any of the warnings' fields can still be read" {
+  bill = calculate(outfall_site(["A"], []), example_tariff())
+  var saved = json.encode(bill)
+  fields = [
+    `,"drained_nothing":false`,
+    `,"metered_on_neither_side":false`,
+    `,"discharge_taken_as_zero":false`,
+    `,"unexplained_drainage":0.000`,
+    `,"samples_outside_period":0`,
+  ]
+
+  for field in fields {
+    expect saved.contains(field)
+    saved = saved.replace(field, "")
+  }
+
+  expect_printed_as(saved, bill)
+}
 
 fn with_depth(meter: Str, before: Int, after: Int) -> Text {
   row = `{"meter":` + json.quote(meter) + `,"depth":`
   saved = saved_bill()
   expect saved.contains("{row}{before},")
   saved.replace("{row}{before},", "{row}{after},")
-}
-
-test "a saved bill reads back, and prints as it first did" {
-  bill = json.decode_strict<Bill>(saved_bill())
-  expect bill.water_balance.supply.map(row => row.depth) == [0, 1, 2, 2]
-  expect waterbill.render(bill) == waterbill.render(calculate(plant_site(), example_tariff()))
 }
 
 test "a row can't be more than one deeper than the row before it" {

@@ -1,10 +1,12 @@
 // A bill says so when its figures look wrong, and leaves them as they are.
 import json
 import time { Date }
-import waterbill { Bill, Meter, Sample, calculate }
+import waterbill { Bill, Meter, Sample, Site, calculate }
 import ./helpers/bills { warnings }
-import ./helpers/sites { outfall_site, read_as, tds_sample }
-import ./helpers/tariffs { example_tariff }
+import ./helpers/sites {
+  outfall_site, plant_site, plant_with_unread, read_as, show, tds_sample, unread_in_outfall,
+}
+import ./helpers/tariffs { example_tariff, tariff_with_minimum }
 
 test "a stuck drain meter keeps its credit, with a warning" {
   bill = calculate(outfall_site(["A"], [("outfall", 1000), ("A-out", 0)]), example_tariff())
@@ -24,6 +26,69 @@ test "a tower that's unread on both sides has no credit and no surcharge, with a
   expect bill.total == 11_412.50
   expect warnings(bill)
     == ["tower A is soundly metered on neither side, so its surcharges may be too low."]
+}
+
+fn taken_as_zero(tower: Str) -> Text {
+  "tower {tower}'s discharge is taken as 0, so its surcharges may be too low."
+}
+
+fn small_unread_tower() -> Site {
+  var site = plant_with_unread(["out-B"])
+  show(edit site, "in-B", 300)
+  site
+}
+
+test "a minimum that credits all of the intake has the discharge taken as 0" {
+  bill = calculate(small_unread_tower(), tariff_with_minimum(500))
+  expect (bill.total, warnings(bill)) == (40_487.84, [taken_as_zero("B")])
+  expect waterbill.render(bill).ends_with("Note: {taken_as_zero("B")}\n")
+}
+
+test "a share that leaves some discharge brings no warning" {
+  bill = calculate(small_unread_tower(), example_tariff())
+  expect (bill.water_balance.towers[1].discharge, bill.total, warnings(bill))
+    == (225, 42_254.22, [])
+}
+
+test "a tower that's unread on both sides has only its own warning" {
+  var site = small_unread_tower()
+  read_as(edit site, "in-B", [])
+  bill = calculate(site, tariff_with_minimum(500))
+  expect bill.total == 42_632.84
+  expect warnings(bill)
+    == ["tower B is soundly metered on neither side, so its surcharges may be too low."]
+}
+
+test "an outfall that's stuck at 0 has each tower's discharge taken as 0, in order" {
+  bill = calculate(unread_in_outfall(0), example_tariff())
+  expect bill.total == 50_792.50
+  expect waterbill.render(bill)
+    .ends_with("Note: {taken_as_zero("A")}\nNote: {taken_as_zero("B")}\n")
+}
+
+test "an outfall that shows 0.001 brings no warning" {
+  bill = calculate(unread_in_outfall(0.001), example_tariff())
+  expect (bill.total, warnings(bill)) == (50_792.50, [])
+}
+
+test "a measured tower that drained nothing has only its own warning" {
+  var site = plant_site()
+  show(edit site, "out-B", 0)
+  bill = calculate(site, example_tariff())
+  expect bill.water_balance.towers[1].problems == []
+  expect warnings(bill) == ["tower B drained nothing, so check its drain meters."]
+}
+
+test "a tower on neither side is warned of first, even if it's later and has some intake" {
+  var site = unread_in_outfall(0)
+  site.supply_meters[0].submeters.push(Meter { id: "spare", tower: "B" })
+  bill = calculate(site, example_tariff())
+  expect bill.water_balance.towers.map(tower => (tower.intake, tower.discharge))
+    == [(3000, 0), (1800, 0)]
+  expect warnings(bill) == [
+    "tower B is soundly metered on neither side, so its surcharges may be too low.",
+    taken_as_zero("A"),
+  ]
 }
 
 fn misdated_sample(year: Int) -> Sample {
@@ -78,7 +143,7 @@ fn suspect_bill() -> Bill {
   calculate(site, example_tariff())
 }
 
-test "a caller gets each warning without the text" {
+test "a caller gets the warnings without the text" {
   bill = suspect_bill()
   water = bill.water_balance
   expect water.towers.map(tower => tower.drained_nothing) == [false, true]
@@ -98,21 +163,13 @@ test "so does a reader of the JSON" {
   expect printed.at("samples_outside_period").json() == "1"
 }
 
-test "a bill that was saved without the warnings' fields can still be read" {
-  bill = calculate(outfall_site(["A"], []), example_tariff())
-  var saved = json.encode(bill)
-  fields = [
-    `,"drained_nothing":false`,
-    `,"metered_on_neither_side":false`,
-    `,"discharge_taken_as_zero":false`,
-    `,"unexplained_drainage":0.000`,
-    `,"samples_outside_period":0`,
-  ]
+test "a caller sees that a discharge is taken as 0, and so does a reader of the JSON" {
+  bill = calculate(small_unread_tower(), tariff_with_minimum(500))
+  expect bill.water_balance.towers.map(tower => tower.discharge_taken_as_zero) == [false, true]
 
-  for field in fields {
-    expect saved.contains(field)
-    saved = saved.replace(field, "")
+  printed = json.parse(json.encode(bill))
+  towers = printed.at("water_balance").at("towers")
+  for at in 0..2 {
+    expect towers.item(at).at("discharge_taken_as_zero").bool() == (at == 1)
   }
-
-  expect waterbill.render(json.decode_strict<Bill>(saved)) == waterbill.render(bill)
 }

@@ -39,6 +39,13 @@ pub fn plant_with_unread(meters: [Str]) -> Site {
   site
 }
 
+// The plant's drain meters are both unread, inside an outfall that shows this volume.
+pub fn unread_in_outfall(volume: Volume) -> Site {
+  var site = plant_with_unread(["out-A", "out-B"])
+  add_outfall(edit site, volume)
+  site
+}
+
 // A tower such as A takes in 1,000 through A-in, has one sample of 2,500, and drains through A-out,
 // which is inside the outfall. Only the drain meters in `drained` are read.
 pub fn outfall_site(towers: [Str], drained: [(Str, Volume)]) -> Site {

@@ -1,4 +1,4 @@
-// What's entered twice counts once.
+// A surcharge rests on a tower's samples, and one that's entered twice counts once.
 import waterbill { Sample, Site, calculate }
 import ./helpers/sites { plant_site, tds_sample }
 import ./helpers/tariffs { example_tariff }
