@@ -1,6 +1,7 @@
 // These tests run the real main on a simulated machine.
 import tasks
 import server/scenarios { CommandResult, run_command, write_file }
+import /tests/helpers/sites { plant_site, read_as, tds_sample }
 
 const example_tariff: Str = embed "../examples/tariff.json"
 const example_bill: Str = embed "../examples/bill.txt"
@@ -93,6 +94,24 @@ test "a site that can't be billed is refused" with scenarios {
       == refused("there's a reset for meter mian, which isn't among the site's meters")
     expect run_with_site("86400", "9000000000000000")
       == refused("a volume or a charge is too large to calculate")
+  })
+}
+
+fn run_on(metering: Site) -> CommandResult {
+  write_file("changed", json.encode_deep(metering))
+  run_command("tariff changed")
+}
+
+test "an entry that's ignored for its date still needs a known id" with scenarios {
+  with_examples(() => {
+    var sampled = plant_site()
+    sampled.samples.push(tds_sample("C", "06-30", 2200))
+    expect run_on(sampled) == refused("tower C isn't among the site's towers")
+
+    var metered = plant_site()
+    read_as(edit metered, "in-C", [("06-01", 0)])
+    expect run_on(metered)
+      == refused("there's a reading for meter in-C, which isn't among the site's meters")
   })
 }
 

@@ -35,5 +35,10 @@ expect_text err 'in the tariff'
 expect_exit 2 "$PROGRAM" missing missing
 expect_text err 'no such file or folder'
 
+# Every write to /dev/full fails as it would on a full disk.
+to_full_disk() { "$@" > /dev/full; }
+expect_exit 3 to_full_disk "$PROGRAM" "$examples/tariff.json" "$examples/site.json"
+expect_text err 'the output is incomplete'
+
 expect_exit 0 "$PROGRAM" --help
 expect_text out usage

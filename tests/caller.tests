@@ -64,3 +64,9 @@ test "a caller can tell why there's no bill" {
   ) fails SiteError.unknown_tower("A")
   expect calculate(site_using(9_000_000_000_000_000), flat_tariff()) fails TooLarge {}
 }
+
+test "a caller can ask which dates a period covers" {
+  period = site_using(100).period
+  expect [1, 30, 31].map(number => period.has_sample_date(day(number))) == [true, true, false]
+  expect site_using(100).readings.all(reading => period.has_reading(reading))
+}

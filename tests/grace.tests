@@ -1,6 +1,6 @@
 // A reading that's a few days off stands in for the one that was due.
 import waterbill { Defect, Site, SiteError, Tariff, calculate }
-import ./helpers/bills { notes }
+import ./helpers/bills { credits, notes }
 import ./helpers/sites { date, plant_site, read_as, tds_sample }
 import ./helpers/tariffs { lenient_tariff }
 
@@ -35,6 +35,18 @@ test "a reading that's a day beyond the grace leaves its meter unread" {
     "tower A gets the fallback credit, because meter out-A is in doubt.",
     "a fallback tower's intake and drainage leave out what's unread or doesn't fit.",
   ]
+}
+
+test "a late stand-in can overfill its parent, and cost another tower its credit" {
+  var site = plant_site()
+  read_as(edit site, "in-A", [("07-01", 0), ("08-04", 3290)])
+  late = calculate(site, lenient_tariff())
+  expect late.water_balance.towers.all(tower => not tower.problems.is_empty())
+  expect (credits(late), late.total) == ([750, 377.5], 51_983.42)
+
+  unread = calculate(site, Tariff { ..lenient_tariff(), reading_grace_days: 0 })
+  expect unread.water_balance.towers[1].problems == []
+  expect (credits(unread), unread.total) == ([0, 1440], 49_749.04)
 }
 
 test "an unread meter has no note for the stand-in that it does have" {

@@ -68,6 +68,18 @@ fn with_main(registers: [(Str, Volume)], take resets: List<Reset>) -> Site {
   site
 }
 
+test "one rollover that's entered under two dates counts twice" {
+  rollovers = ["07-14", "07-15"].map(day => reset("main", day, 100_000, 0))
+  var site = with_main([("07-01", 98_000), ("08-01", 3200)], rollovers)
+  bill = calculate(site, example_tariff())
+  expect (bill.water_balance.supplied, bill.total) == (105_200, 1_187_589.04)
+  expect notes(bill)
+    == ["meter main was reset on 2026-07-14.", "meter main was reset on 2026-07-15."]
+
+  site.resets.remove(0)
+  expect calculate(site, example_tariff()).total == 32_589.04
+}
+
 fn replaced_at_closing(closing: [Volume]) -> Site {
   var site = with_main([("07-01", 81_200)], [reset("main", "08-01", 86_400, 0)])
   for register in closing {

@@ -1,5 +1,5 @@
 // A surcharge rests on a tower's samples, and one that's entered twice counts once.
-import waterbill { Sample, Site, calculate }
+import waterbill { Sample, Site, Tariff, calculate }
 import ./helpers/sites { plant_site, tds_sample }
 import ./helpers/tariffs { example_tariff }
 
@@ -36,4 +36,12 @@ test "so do samples on one day that differ only in their tower, substance or con
   ])
   expect calculate(site, example_tariff()).strengths.map(row => row.samples_mg_per_l)
     == [[2200, 2200.0001], [2200], [2200], []]
+}
+
+test "in hundreds of cubic feet, the same figures hold less mass" {
+  bill = calculate(plant_site(), Tariff { ..example_tariff(), units: :ccf })
+  expect bill.lines.last_items(2).map(line => (line.quantity, line.amount))
+    == [(2620.8, 314.50), (1572.48, 188.70)]
+  expect waterbill.render(bill).contains("2,620.800  lb")
+  expect bill.total == 32_419.70
 }

@@ -2,7 +2,7 @@
 import json
 import time { Date }
 import waterbill { Bill, Meter, Sample, Site, calculate }
-import ./helpers/bills { warnings }
+import ./helpers/bills { credits, warnings }
 import ./helpers/sites {
   outfall_site, plant_site, plant_with_unread, read_as, show, tds_sample, unread_in_outfall,
 }
@@ -77,6 +77,16 @@ test "a measured tower that drained nothing has only its own warning" {
   bill = calculate(site, example_tariff())
   expect bill.water_balance.towers[1].problems == []
   expect warnings(bill) == ["tower B drained nothing, so check its drain meters."]
+}
+
+test "a fallback tower whose drain shows 0 has its discharge taken as 0, and no other warning" {
+  var site = plant_site()
+  site.supply_meters[0].submeters.push(Meter { id: "spare", tower: "B" })
+  show(edit site, "out-B", 0)
+  bill = calculate(site, example_tariff())
+  expect bill.water_balance.towers[1].problems != []
+  expect (credits(bill), bill.total) == ([2400, 450], 39_415.34)
+  expect warnings(bill) == [taken_as_zero("B")]
 }
 
 test "a tower on neither side is warned of first, even if it's later and has some intake" {
