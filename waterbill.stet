@@ -4,6 +4,7 @@ pub module
 import ./src/bill
 import ./src/lines
 import ./src/meters
+import ./src/period
 import ./src/quantities
 import ./src/readings
 import ./src/report
@@ -25,7 +26,7 @@ pub type Money = quantities.Money
 
 // What the engineers supply.
 pub type Site = site.Site
-pub type Period = readings.Period
+pub type Period = period.Period
 pub type Meter = meters.Meter
 pub type Reading = readings.Reading
 pub type Reset = readings.Reset

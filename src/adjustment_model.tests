@@ -5,8 +5,9 @@ import json
 import ./bill
 import ./fixtures { city_tariff, day, meter, reading, readings_of }
 import ./meters { Flow, Meter }
+import ./period { Period }
 import ./quantities { Percent, Quantity }
-import ./readings { Period, Reading, Reset }
+import ./readings { Reading, Reset }
 import ./site { Site }
 import ./tariff { Tariff }
 

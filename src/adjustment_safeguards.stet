@@ -3,13 +3,16 @@ part proofs/adjustment_safeguards
 
 import time { Date }
 import ./bill
+import ./evidence { Evidence }
 import ./meter_rules { are_rows_of, is_read, is_row_of, metered, places }
 import ./meters { Flow, Meter, all_meters, is_faultless }
+import ./period { Period }
 import ./reading_rules {
   History, advance, agree, all_agree, carried_in, entries_in, is_sound, nearest_date, register_on,
   span_of, stand_in,
 }
-import ./readings { Entry, Evidence, Period, Reading }
+import ./readings { Reading }
+import ./registers { Entry }
 import ./safeguards { adds_up, all_add_up }
 import ./site { Site }
 import ./tariff { Tariff }
@@ -95,7 +98,7 @@ pub proof fn nothing_is_adjusted_unasked(site: Site, tariff: Tariff, meter: Mete
   }
 
   trims.no_tolerance_trims_nothing(evidence)
-  readings.no_resets_move_nothing(own, site.resets.filter(reset => reset.meter == meter.id))
+  registers.no_resets_move_nothing(own, site.resets.filter(reset => reset.meter == meter.id))
   plain_history_is_as_read(evidence.about(meter.id))
 }
 

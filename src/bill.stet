@@ -3,8 +3,8 @@ import json { Json }
 import ./charge_rules
 import ./charges
 import ./lines { Line, cents_of, credited_by, quantity_of }
+import ./period { Period }
 import ./quantities { Money, TooLarge }
-import ./readings { Period }
 import ./repeats { distinct, without_repeats }
 import ./site { Site }
 import ./strength { Strength }

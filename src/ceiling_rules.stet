@@ -1,8 +1,8 @@
 // The ceiling on a tower's discharge, in terms of the site's own drain meters and readings. None of
 // this runs: it's what ceilings.stet is proved against. Volumes are in thousandths of a unit.
+import ./evidence { Evidence }
 import ./meter_rules { Place, is_contradictory, is_read, share_at, submetered, trusted_part }
 import ./meters { Meter }
-import ./readings { Evidence }
 import ./trim_rules { trimmed }
 
 // The tower has a drain meter, and each one that it has is reliable or drains to one that is.

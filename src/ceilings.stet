@@ -5,10 +5,11 @@ import ./ceiling_rules {
   carries, ceiling, ceiling_within, counted_for_others, has_ceiling, is_passed_on, is_reliable,
   reaches,
 }
+import ./evidence { Evidence }
+import ./logbook { Logbook }
 import ./meter_rules { places, places_among, places_within, share_at, trusted_part, water_at }
 import ./meters { Gauge, Meter }
 import ./quantities { Volume, remainder }
-import ./readings { Evidence, Logbook }
 import ./trims { Trims }
 
 // How far a tower's ceiling is above its drainage, in thousandths of a unit. Several outfalls can

@@ -1,8 +1,9 @@
 // Helpers that several modules' tests share.
 import time { Date }
 import ./meters { Meter }
+import ./period { Period }
 import ./quantities { Concentration, Volume }
-import ./readings { Period, Reading }
+import ./readings { Reading }
 import ./site { Site }
 import ./strength { Sample }
 import ./tariff { Block, FixedCharge, Limit, Tariff }

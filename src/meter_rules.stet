@@ -1,8 +1,8 @@
 // What each row of a water balance has to say, in terms of the site's own meters and readings. None
 // of this runs: it's what meters.stet is proved against. Volumes are in thousandths of a unit.
+import ./evidence { Evidence }
 import ./meters { Fault, Flow, Meter }
 import ./reading_rules { advance, are_reset_dates, is_in, is_sound, stand_in }
-import ./readings { Evidence }
 import ./trim_rules { trimmed }
 
 pub spec fn is_read(meter: Meter, evidence: Evidence) -> Bool {

@@ -4,10 +4,13 @@ part proofs/meters
 
 import json { Json }
 import time { Date }
+import ./evidence { Evidence }
+import ./logbook { Logbook }
 import ./meter_rules { are_rows_of, places_within, trusted_part, Place }
 import ./quantities { Volume, remainder, total_volume }
 import ./reading_rules { follows_from }
-import ./readings { Defect, Evidence, Logbook, Usage }
+import ./readings { Defect }
+import ./registers { Usage }
 import ./trims { Trims }
 
 // All the water that passes through a submeter also passes through its parent.

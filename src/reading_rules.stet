@@ -1,7 +1,9 @@
-// When a meter is read, and what it then shows. None of this runs: it's what readings.stet is
+// When a meter is read, and what it then shows. None of this runs: it's what registers.stet is
 // proved against. Volumes are in thousandths of a unit.
 import time { Date, epoch_day }
-import ./readings { Defect, Entry, Measurement, Period, Reading, Reset, Usage }
+import ./period { Period }
+import ./readings { Defect, Reading, Reset }
+import ./registers { Entry, Measurement, Usage }
 import ./repeats { distinct }
 
 // One meter's resets, the figures that its readings count as, and the grace that it gets in a

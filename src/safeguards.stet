@@ -4,12 +4,12 @@ part proofs/safeguards
 
 import ./bill
 import ./ceiling_rules { carries, ceiling, ceiling_within, has_ceiling }
+import ./evidence { Evidence }
 import ./meter_rules {
   Place, are_rows_of, implied, is_contradictory, is_read, is_row_of, places, places_among,
   places_within, shown, submetered, trusted_part,
 }
 import ./meters { Flow, Meter, all_meters, is_faultless }
-import ./readings { Evidence }
 import ./site { Site }
 import ./tariff { Tariff }
 import ./towers { TowerBalance, is_metered, water_of }

@@ -2,9 +2,11 @@
 part proofs/site
 
 import json { Json }
+import ./evidence { Evidence }
 import ./meter_rules
 import ./meters { Meter, all_meters }
-import ./readings { Defect, Evidence, Period, Reading, Reset }
+import ./period { Period }
+import ./readings { Defect, Reading, Reset }
 import ./strength { Sample }
 import ./tariff { Tariff }
 

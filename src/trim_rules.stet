@@ -1,9 +1,9 @@
 // How meters that disagree a little are trimmed. None of this runs: it's what trims.stet is proved
 // against. Volumes are in thousandths of a unit.
+import ./evidence { Evidence }
 import ./meter_rules { is_read, metered, outermost_read }
 import ./meters { Meter }
 import ./reading_rules { advance }
-import ./readings { Evidence }
 
 pub spec data Ratio { numerator: Int, denominator: Int }
 

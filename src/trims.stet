@@ -1,10 +1,11 @@
 // Trims meters that show a little more than the meter around them, so that they fit within it.
 part proofs/trims
 
+import ./evidence { Evidence }
+import ./logbook { Logbook }
 import ./meter_rules { is_read, metered }
 import ./meters { Meter, all_meters, total_read }
 import ./quantities { Percent, Quantity, Volume }
-import ./readings { Evidence, Logbook }
 import ./site { Site, has_id, have_distinct_ids }
 import ./tariff { Tariff }
 import ./trim_rules {

@@ -2,10 +2,10 @@
 import json { Json }
 import ./ceiling_rules { ceiling, has_ceiling }
 import ./ceilings { Headroom, headroom_by_tower }
+import ./logbook { Logbook }
 import ./meter_rules { Place, are_rows_of, is_read, metered, outermost_read, places, water_at }
 import ./meters { Flow, Meter, counted, total_read, trace }
 import ./quantities { Quantity, TooLarge, Volume, total_volume }
-import ./readings { Logbook }
 import ./site { Site, SiteError, are_distinct }
 import ./tariff { Tariff }
 import ./towers { Side, TowerBalance, water_of }

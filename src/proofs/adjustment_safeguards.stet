@@ -93,9 +93,9 @@ proof fn spans_join(history: History, early: Period, late: Period, span: Period)
 
   claim all_agree(both)
 
-  readings.entries_are_listed(history.readings, history.resets, early)
-  readings.entries_are_listed(history.readings, history.resets, late)
-  readings.entries_are_listed(history.readings, history.resets, span)
+  registers.entries_are_listed(history.readings, history.resets, early)
+  registers.entries_are_listed(history.readings, history.resets, late)
+  registers.entries_are_listed(history.readings, history.resets, span)
   if history.readings.find_where(reading => reading.date == early.end) is some(at) {
     register = history.readings[at].register
     shared = Entry { date: early.end, is_reading: true, before: register, after: register }

@@ -1,5 +1,5 @@
-// Connects a meter's sorted log with its readings and resets, for the proofs in readings.stet.
-part of readings
+// Connects a meter's sorted log with its readings and resets, for the proofs in registers.stet.
+part of registers
 
 spec fn is_in_order(log: [Entry]) -> Bool {
   every later in 0..log.size {
@@ -98,7 +98,7 @@ proof fn sound_dates_have_one_figure(history: History, span: Period, reading: Re
   claim register_on(history.readings, reading.date) == reading.register.units
 
   prove every other in history.readings {
-    if other.date == reading.date { entries.has(other.entry()) }
+    if other.date == reading.date { entries.has(Entry.of_reading(other)) }
   }
 }
 
@@ -112,8 +112,8 @@ proof fn sound_resets_have_their_own_dates(history: History, span: Period, appli
 
   claim applied.all_distinct(reset => reset.date)
 
-  prove applied.all_distinct(reset => reset.entry())
-  prove every reset in applied { entries.has(reset.entry()) }
+  prove applied.all_distinct(reset => Entry.of_reset(reset))
+  prove every reset in applied { entries.has(Entry.of_reset(reset)) }
 }
 
 spec fn are_applied(applied: [Reset], resets: [Reset], span: Period) -> Bool {
@@ -159,7 +159,9 @@ proof fn dates_are_due(dates: [Date], applied: [Reset], history: History, span: 
 pub proof fn entries_are_listed(readings: [Reading], resets: [Reset], span: Period) {
   claim every entry: Entry {
     entries_in(readings, resets, span).has(entry)
-      == ((any reset in resets { applies(reset, span) and entry == reset.entry() })
-        or any reading in readings { span.has_reading(reading) and entry == reading.entry() })
+      == ((any reset in resets { applies(reset, span) and entry == Entry.of_reset(reset) })
+        or any reading in readings {
+          span.has_reading(reading) and entry == Entry.of_reading(reading)
+        })
   }
 }
