@@ -3,6 +3,7 @@ part proofs/adjustment_safeguards
 
 import time { Date }
 import ./bill
+import ./contradictions { Entry }
 import ./evidence { Evidence }
 import ./meter_rules { are_rows_of, is_read, is_row_of, metered, places }
 import ./meters { Flow, Meter, all_meters, is_faultless }
@@ -12,7 +13,7 @@ import ./reading_rules {
   span_of, stand_in,
 }
 import ./readings { Reading }
-import ./registers { Entry }
+import ./registers
 import ./safeguards { adds_up, all_add_up }
 import ./site { Site }
 import ./tariff { Tariff }

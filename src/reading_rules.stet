@@ -1,9 +1,10 @@
-// When a meter is read, and what it then shows. None of this runs: it's what registers.stet is
-// proved against. Volumes are in thousandths of a unit.
+// When a meter is read, and what it then shows. None of this runs: it's what registers.stet and
+// contradictions.stet are proved against. Volumes are in thousandths of a unit.
 import time { Date, epoch_day }
+import ./contradictions { Entry }
 import ./period { Period }
 import ./readings { Defect, Reading, Reset }
-import ./registers { Entry, Measurement, Usage }
+import ./registers { Measurement, Usage }
 import ./repeats { distinct }
 
 // One meter's resets, the figures that its readings count as, and the grace that it gets in a
@@ -168,7 +169,7 @@ pub spec fn conflict(a: Entry, b: Entry) -> Bool {
 }
 
 // With no reset between them, these two figures are from one register.
-spec fn runs_backward(earlier: Entry, later: Entry, entries: [Entry]) -> Bool {
+pub spec fn runs_backward(earlier: Entry, later: Entry, entries: [Entry]) -> Bool {
   is_before(earlier, later) and later.before < earlier.after and not any entry in entries {
     not entry.is_reading and is_before(earlier, entry) and is_before(entry, later)
   }

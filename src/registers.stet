@@ -2,20 +2,16 @@
 part proofs/registers
 
 import time { Date, days_between }
+import ./contradictions { Entry, first_contradiction, log_of }
 import ./period { Period }
 import ./quantities { Quantity, TooLarge, Volume }
 import ./reading_rules {
-  History, advance, agree, all_agree, applies, are_reset_dates, as_counted, carried_in, conflict,
-  entries_in, follows_from, is_first_among, is_before, is_last_before, is_sound, nearest_date,
-  register_on, span_of,
+  History, advance, agree, all_agree, applies, are_reset_dates, as_counted, carried_in, entries_in,
+  follows_from, is_first_among, is_in, is_last_before, is_sound, nearest_date, register_on, span_of,
 }
-import ./readings { Defect, DefectKind, Reading, Reset }
+import ./readings { Defect, Reading, Reset }
 import ./repeats { distinct, have_same_items, without_repeats }
 import ./tariff { GraceDays }
-
-// A reading or a reset, with what the register showed just before it and just after.
-pub data Entry { date: Date, is_reading: Bool, before: Volume, after: Volume }
-  where not is_reading or before == after
 
 // The volume that a meter's readings give, before any trim.
 pub data Measurement {
@@ -31,21 +27,14 @@ pub type Usage = measured(Measurement) | unread(Defect)
 // Takes the readings and resets of one meter, in any order. Those dated before the opening reading
 // or after the closing one are ignored.
 pub fn usage(readings: [Reading], resets: [Reset], period: Period, grace_days: GraceDays) -> Usage {
+  spec history = History { readings: as_counted(readings, resets), resets, period, grace_days }
+
   proved require are_of_one_meter(readings, resets)
-  claim if succeeds {
-    follows_from(result, History {
-      readings: as_counted(readings, resets),
-      resets,
-      period,
-      grace_days,
-    })
-  }
+  claim if succeeds { follows_from(result, history) }
 
   // Most meters have no resets, and then their readings needn't be copied.
   counted: [Reading] = if resets.is_empty() { readings } else { on_new_registers(readings, resets) }
-  spec history = History { readings: as_counted(readings, resets), resets, period, grace_days }
-  proof same_readings_are_as_near(counted, history.readings, period.start, grace_days)
-  proof same_readings_are_as_near(counted, history.readings, period.end, grace_days)
+  proof same_readings_are_as_near(counted, history.readings, period, grace_days)
   opening = nearest(counted, period.start, grace_days) else return missing(period.start)
   closing = nearest(counted, period.end, grace_days) else return missing(period.end)
 
@@ -57,24 +46,15 @@ pub fn usage(readings: [Reading], resets: [Reset], period: Period, grace_days: G
   span = Period { start: opening.date, end: closing.date }
   applied = without_repeats(resets).filter(reset => span.has_reset(reset))
   log = log_of(counted, applied, span)
-  proof applied_resets_stand_for_all(resets, span, applied)
-  proof same_records_give_same_entries(counted, applied, history, span)
-  proof same_entries_agree(log, entries_in(history.readings, resets, span))
+  proof log_tells_the_history(log, counted, applied, opening, closing, history)
   if first_contradiction(log) is some(defect) { return :unread(defect) }
 
-  prove span_of(history) == span and is_sound(history)
-  proof sound_dates_have_one_figure(history, span, opening)
-  proof sound_dates_have_one_figure(history, span, closing)
-  proof sound_resets_have_their_own_dates(history, span, applied)
-
   units = carried_over(applied) + closing.register.units - opening.register.units
-  reset_dates = dates_of(applied)
-  proof dates_are_due(reset_dates, applied, history, span)
   :measured(Measurement {
     volume: Quantity.units(Int.of(units) else fail TooLarge {}),
     opening_stand_in: if span.start == period.start { none } else { span.start },
     closing_stand_in: if span.end == period.end { none } else { span.end },
-    reset_dates,
+    reset_dates: dates_of(applied),
   })
 }
 
@@ -87,12 +67,15 @@ fn on_new_registers(readings: [Reading], resets: [Reset]) -> List<Reading> {
   proved require are_of_one_meter(readings, resets)
   claim have_same_items(result, as_counted(readings, resets))
 
+  // Readings and resets are matched through a set in each direction. Searching one list for each
+  // item of the other would take too long for a meter that has many of both.
   last_figures = Set.of(resets.map(reset => reset.reading_of(reset.from)))
-  shown = Set.of(readings.filter(reading => last_figures.has(reading)))
+  last_figures_read = Set.of(readings.filter(reading => last_figures.has(reading)))
+
   kept = readings.filter(reading => not last_figures.has(reading))
-  read_out = resets.filter(reset => shown.has(reset.reading_of(reset.from)))
-  moved = read_out.map(reset => reset.reading_of(reset.to))
-  proof kept_and_moved_are_all(readings, resets, kept, read_out, moved)
+  resets_after_reading = resets.filter(reset => last_figures_read.has(reset.reading_of(reset.from)))
+  moved = resets_after_reading.map(reset => reset.reading_of(reset.to))
+  proof kept_and_moved_are_all(readings, resets, kept, resets_after_reading, moved)
   kept + moved
 }
 
@@ -114,76 +97,14 @@ fn carried_over(resets: [Reset]) -> i128 {
 
 fn dates_of(resets: [Reset]) -> List<Date> {
   proved require resets.all_distinct(reset => reset.date)
-  claim every at in 1..result.size { result[at - 1] < result[at] }
-  claim every date: Date {
-    result.has(date) == any reset in resets { reset.date == date }
-  }
+  claim are_dates_of(result, resets)
 
   resets.map(reset => reset.date).sorted()
 }
 
-// Lists the resets that apply and the span's readings, in the order in which they happened.
-fn log_of(readings: [Reading], applied: [Reset], span: Period) -> List<Entry> {
-  proved require every reset in applied { applies(reset, span) }
-  claim is_in_order(result)
-  claim every entry: Entry {
-    result.has(entry) == entries_in(readings, applied, span).has(entry)
+// Each reset's date is listed once, in order.
+spec fn are_dates_of(dates: [Date], resets: [Reset]) -> Bool {
+  (every at in 1..dates.size { dates[at - 1] < dates[at] }) and every date: Date {
+    dates.has(date) == any reset in resets { reset.date == date }
   }
-
-  var log = applied.map(reset => Entry.of_reset(reset))
-    + readings
-      .filter(reading => span.has_reading(reading))
-      .map(reading => Entry.of_reading(reading))
-  prove log == entries_in(readings, applied, span)
-  log.sort_by(entry => (entry.date, entry.is_reading))
-  log
-}
-
-fn Entry.of_reading(reading: Reading) -> Entry {
-  Entry { date: reading.date, is_reading: true, before: reading.register, after: reading.register }
-}
-
-fn Entry.of_reset(reset: Reset) -> Entry {
-  Entry { date: reset.date, is_reading: false, before: reset.from, after: reset.to }
-}
-
-// They're two readings, or two resets, on one date.
-fn Entry.coincides_with(self, other: Entry) -> Bool {
-  @date == other.date and @is_reading == other.is_reading
-}
-
-// On one date, different figures are reported before one that runs backward, so that the order in
-// which they were listed makes no difference.
-fn first_contradiction(log: [Entry]) -> Defect? {
-  proved require is_in_order(log)
-  claim (result is none) == all_agree(log)
-  claim if result is some(defect) { is_first_among(defect, log) }
-
-  for at in 1..log.size {
-    invariant every a in log.first_items(at) {
-      every b in log.first_items(at) { agree(a, b, log) }
-    }
-
-    earlier = log[at - 1]
-    later = log[at]
-    if later.coincides_with(earlier) {
-      if later != earlier { return Defect { kind: :conflicting, date: later.date } }
-    } else if later.before < earlier.after {
-      kind: DefectKind = if is_disputed(log, later.date) { :conflicting } else { :backward }
-      return Defect { kind, date: later.date }
-    }
-  }
-
-  none
-}
-
-// The date has two different readings, or two different resets.
-fn is_disputed(log: [Entry], date: Date) -> Bool {
-  claim result == any a in log {
-    any b in log { b.date == date and conflict(a, b) }
-  }
-
-  readings = log.filter(entry => entry.date == date and entry.is_reading)
-  resets = log.filter(entry => entry.date == date and not entry.is_reading)
-  readings.any(entry => entry != readings[0]) or resets.any(entry => entry != resets[0])
 }

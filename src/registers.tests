@@ -1,4 +1,5 @@
 import ./fixtures { day, july, reading }
+import ./readings { DefectKind }
 
 fn usage_of(log: [(Int, Volume)], grace_days: GraceDays = 0, period: Period = july()) -> Usage {
   usage(log.map(((number, register)) => reading("m", number, register)), [], period, grace_days)

@@ -1,12 +1,6 @@
 // Connects a meter's sorted log with its readings and resets, for the proofs in registers.stet.
 part of registers
 
-spec fn is_in_order(log: [Entry]) -> Bool {
-  every later in 0..log.size {
-    every earlier in 0..later { not is_before(log[later], log[earlier]) }
-  }
-}
-
 spec fn are_of_one_meter(readings: [Reading], resets: [Reset]) -> Bool {
   every reset in resets {
     (every other in resets { other.meter == reset.meter })
@@ -44,7 +38,7 @@ proof fn kept_and_moved_are_all(
   readings: [Reading],
   resets: [Reset],
   kept: [Reading],
-  read_out: [Reset],
+  resets_after_reading: [Reset],
   moved: [Reading],
 ) {
   require are_of_one_meter(readings, resets)
@@ -55,27 +49,86 @@ proof fn kept_and_moved_are_all(
   }
 
   require every reset: Reset {
-    read_out.has(reset) == (resets.has(reset) and readings.has(reset.reading_of(reset.from)))
+    resets_after_reading.has(reset)
+      == (resets.has(reset) and readings.has(reset.reading_of(reset.from)))
   }
 
-  require moved == read_out.map(reset => reset.reading_of(reset.to))
+  require moved == resets_after_reading.map(reset => reset.reading_of(reset.to))
 
   claim have_same_items(kept + moved, as_counted(readings, resets))
 
   counted_readings_are_listed(readings, resets)
   prove every figure in kept { as_counted(readings, resets).has(figure) }
-  prove every reset in read_out { moved.has(reset.reading_of(reset.to)) }
+  prove every reset in resets_after_reading { moved.has(reset.reading_of(reset.to)) }
   prove every figure in as_counted(readings, resets) { kept.has(figure) or moved.has(figure) }
 }
 
 proof fn same_readings_are_as_near(
   first: [Reading],
   second: [Reading],
-  due: Date,
+  period: Period,
   grace_days: Int,
 ) {
   require have_same_items(first, second)
+  claim nearest_date(first, period.start, grace_days)
+    == nearest_date(second, period.start, grace_days)
+  claim nearest_date(first, period.end, grace_days) == nearest_date(second, period.end, grace_days)
+
+  same_date_is_nearest(first, second, period.start, grace_days)
+  same_date_is_nearest(first, second, period.end, grace_days)
+}
+
+proof fn same_date_is_nearest(first: [Reading], second: [Reading], due: Date, grace_days: Int) {
+  require have_same_items(first, second)
   claim nearest_date(first, due, grace_days) == nearest_date(second, due, grace_days)
+}
+
+// All that `usage` needs once it has an opening and a closing reading. The log has the history's
+// contradictions, and if there are none, those readings and the applied resets give its volume.
+proof fn log_tells_the_history(
+  log: [Entry],
+  counted: [Reading],
+  applied: [Reset],
+  opening: Reading,
+  closing: Reading,
+  history: History,
+) {
+  require opening.date < closing.date
+
+  spec span = Period { start: opening.date, end: closing.date }
+
+  require span_of(history) == span, are_of_one_meter([], history.resets)
+  require have_same_items(counted, history.readings), counted.has(opening), counted.has(closing)
+  require applied == distinct(history.resets).filter(reset => span.has_reset(reset))
+  require every entry: Entry {
+    log.has(entry) == entries_in(counted, applied, span).has(entry)
+  }
+
+  claim all_agree(log) == is_sound(history)
+  claim every defect: Defect {
+    if is_first_among(defect, log) { is_in(defect, history) }
+  }
+
+  claim if is_sound(history) {
+    applied.all_distinct(reset => reset.date)
+      and advance(history)
+        == closing.register.units
+          - opening.register.units
+          + applied.sum(reset => reset.from.units - reset.to.units)
+  }
+
+  claim every dates: List<Date> {
+    if are_dates_of(dates, applied) { are_reset_dates(dates, history) }
+  }
+
+  applied_resets_stand_for_all(history.resets, span, applied)
+  same_records_give_same_entries(counted, applied, history, span)
+  same_entries_agree(log, entries_in(history.readings, history.resets, span))
+  if is_sound(history) {
+    sound_dates_have_one_figure(history, span, opening)
+    sound_dates_have_one_figure(history, span, closing)
+    sound_resets_have_their_own_dates(history, span, applied)
+  }
 }
 
 proof fn same_entries_agree(log: [Entry], entries: [Entry]) {
@@ -144,16 +197,6 @@ proof fn same_records_give_same_entries(
   // Each list's entries depend only on which readings there are, and which resets apply.
   entries_are_listed(readings, applied, span)
   entries_are_listed(history.readings, history.resets, span)
-}
-
-proof fn dates_are_due(dates: [Date], applied: [Reset], history: History, span: Period) {
-  require span_of(history) == span, are_applied(applied, history.resets, span)
-  require every at in 1..dates.size { dates[at - 1] < dates[at] }
-  require every date: Date {
-    dates.has(date) == any reset in applied { reset.date == date }
-  }
-
-  claim are_reset_dates(dates, history)
 }
 
 pub proof fn entries_are_listed(readings: [Reading], resets: [Reset], span: Period) {
