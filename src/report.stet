@@ -4,10 +4,10 @@ import unicode
 import ./bill { Bill }
 import ./lines { Line }
 import ./meters { Fault, Flow }
-import ./quantities { Rate }
+import ./quantities { Rate, Volume }
 import ./strength { Strength }
 import ./tariff { Units }
-import ./towers { Problem, TowerBalance }
+import ./towers { Problem, TowerBalance, Warning }
 
 pub fn render(itemized: Bill) -> Text {
   water = itemized.water_balance
@@ -104,37 +104,15 @@ fn strength_row(row: Strength) -> List<Text> {
 fn notes(itemized: Bill) -> List<Text> {
   water = itemized.water_balance
   flows = water.supply + water.drains
-  var found = flows.flat_map(flow => adjustments(flow, itemized))
-    + flows.filter_map(flow => "meter {flow.meter} {describe_fault(try flow.fault)}")
-
-  for tower in water.towers {
-    if tower.problems.is_empty() { continue }
-    reasons = tower.problems.map(describe_problem).join(", and ")
-    found.push("tower {tower.tower} gets the fallback credit, because {reasons}")
-    if tower.credit_raised_from is some(before) {
-      change = "from {before.text().with_commas()} to {tower.credit.text().with_commas()}"
-      found.push(
-        "the tariff's minimum raises tower {tower.tower}'s credit {change} {itemized.units.name}"
-      )
-    }
-  }
-
-  if water.towers.any(tower => not tower.problems.is_empty()) {
-    found.push("a fallback tower's intake and drainage leave out what's unread or doesn't fit")
-  }
-
-  for row in itemized.strengths {
-    if not row.samples_mg_per_l.is_empty() { continue }
-    found.push("tower {row.tower} has no {row.limit.substance} sample, so that wasn't assessed")
-  }
-
-  found
-    + itemized.unlimited_substances.map(name => "the tariff has no limit for {name}")
+  flows.flat_map(flow => adjustment_notes(flow, itemized))
+    + fault_notes(flows)
+    + fallback_notes(water.towers, itemized.units)
+    + sample_notes(itemized)
     + warnings(itemized)
 }
 
 // How a meter's volume differs from that between two readings on the period's dates.
-fn adjustments(flow: Flow, itemized: Bill) -> List<Text> {
+fn adjustment_notes(flow: Flow, itemized: Bill) -> List<Text> {
   var found = List<Text>()
   if flow.opening_stand_in is some(date) {
     found.push("meter {flow.meter} was read on {date} in place of {itemized.period.start}")
@@ -146,37 +124,58 @@ fn adjustments(flow: Flow, itemized: Bill) -> List<Text> {
 
   for date in flow.reset_dates { found.push("meter {flow.meter} was reset on {date}") }
   if flow.trimmed_to is some(volume) {
-    found.push(
-      "meter {flow.meter} is trimmed to {volume.text().with_commas()} {itemized.units.name}"
-    )
+    found.push("meter {flow.meter} is trimmed to {volume_text(volume, itemized.units)}")
   }
 
   found
+}
+
+fn fault_notes(flows: [Flow]) -> List<Text> {
+  flows.filter_map(flow => "meter {flow.meter} {describe_fault(try flow.fault)}")
+}
+
+fn fallback_notes(towers: [TowerBalance], units: Units) -> List<Text> {
+  var found = List<Text>()
+  for tower in towers {
+    if tower.problems.is_empty() { continue }
+    reasons = tower.problems.map(describe_problem).join(", and ")
+    found.push("tower {tower.tower} gets the fallback credit, because {reasons}")
+    if tower.credit_raised_from is some(before) {
+      change = "from {before.text().with_commas()} to {volume_text(tower.credit, units)}"
+      found.push("the tariff's minimum raises tower {tower.tower}'s credit {change}")
+    }
+  }
+
+  if not found.is_empty() {
+    found.push("a fallback tower's intake and drainage leave out what's unread or doesn't fit")
+  }
+
+  found
+}
+
+// The limits that have no sample, and the samples that have no limit.
+fn sample_notes(itemized: Bill) -> List<Text> {
+  var found = List<Text>()
+  for row in itemized.strengths {
+    if not row.samples_mg_per_l.is_empty() { continue }
+    found.push("tower {row.tower} has no {row.limit.substance} sample, so that wasn't assessed")
+  }
+
+  found + itemized.unlimited_substances.map(name => "the tariff has no limit for {name}")
 }
 
 // The figures that follow the rules, but look wrong.
 fn warnings(itemized: Bill) -> List<Text> {
   water = itemized.water_balance
   var found = List<Text>()
-  for tower in water.towers {
-    if not tower.drained_nothing { continue }
-    found.push("tower {tower.tower} drained nothing, so check its drain meters")
-  }
-
-  for tower in water.towers {
-    if not tower.metered_on_neither_side { continue }
-    found.push(
-      "tower {tower.tower} is soundly metered on neither side, so its surcharges may be too low"
-    )
-  }
-
-  for tower in water.towers {
-    if not tower.discharge_taken_as_zero { continue }
-    found.push("tower {tower.tower}'s discharge is taken as 0, so its surcharges may be too low")
+  for warning in Warning.all {
+    for tower in water.towers {
+      if tower.has_warning(warning) { found.push(describe_warning(warning, tower.tower)) }
+    }
   }
 
   if water.unexplained_drainage > 0 {
-    extra = "{water.unexplained_drainage.text().with_commas()} {itemized.units.name}"
+    extra = volume_text(water.unexplained_drainage, itemized.units)
     found.push("the drains show {extra} more than the supply less the credits")
   }
 
@@ -204,6 +203,20 @@ fn describe_problem(problem: Problem) -> Text {
     :drained_more_than_intake => "it drained more than it took in"
     :faulty_meter(faulty) => "meter {faulty.meter} is in doubt"
   }
+}
+
+fn describe_warning(warning: Warning, tower: Str) -> Text {
+  match warning {
+    :drained_nothing => "tower {tower} drained nothing, so check its drain meters"
+    :metered_on_neither_side =>
+      "tower {tower} is soundly metered on neither side, so its surcharges may be too low"
+    :discharge_taken_as_zero =>
+      "tower {tower}'s discharge is taken as 0, so its surcharges may be too low"
+  }
+}
+
+fn volume_text(volume: Volume, units: Units) -> Text {
+  "{volume.text().with_commas()} {units.name}"
 }
 
 // Shows at least two decimal places, and any others that aren't zero.

@@ -16,6 +16,16 @@ pub Problem is Json { tag = :member("problem") }
 
 pub data FaultyMeter { meter: Text, fault: Fault }
 
+// Why a tower's surcharges may be too low. It gets at most one, and a bill lists them in this
+// order.
+internal type Warning =
+  // It's measured, with some intake and no drainage, so a drain meter may have stuck.
+  | drained_nothing
+  // Its intake and its drain both lack a meter or have one in doubt, so its discharge is unknown.
+  | metered_on_neither_side
+  // It gets the fallback, with some intake and no discharge, and is soundly metered on some side.
+  | discharge_taken_as_zero
+
 pub type TowerBalance {
   pub readonly tower: Text,
   // Where a meter is in doubt, these two leave out the water that's unread or doesn't fit.
@@ -29,11 +39,9 @@ pub type TowerBalance {
   pub readonly discharge: Volume,
   // If there are any, the credit is the tariff's fallback.
   pub readonly problems: List<Problem>,
-  // It's measured, with some intake and no drainage, so a drain meter may have stuck.
+  // Its Warning, if it has one. Callers and saved bills know each by its own field.
   pub readonly drained_nothing: Bool = false,
-  // Its intake and its drain both lack a meter or have one in doubt, so its discharge is unknown.
   pub readonly metered_on_neither_side: Bool = false,
-  // It gets the fallback, with some intake and no discharge, and is soundly metered on some side.
   pub readonly discharge_taken_as_zero: Bool = false,
 }
   // A tower is never credited with more water than entered it.
@@ -43,6 +51,14 @@ pub type TowerBalance {
   claim @discharge >= @drainage
 
 pub TowerBalance is Json
+
+internal fn TowerBalance.has_warning(self, warning: Warning) -> Bool {
+  match warning {
+    :drained_nothing => @drained_nothing
+    :metered_on_neither_side => @metered_on_neither_side
+    :discharge_taken_as_zero => @discharge_taken_as_zero
+  }
+}
 
 // The rows of all the supply meters or all the drain meters, arranged so that one tower's are quick
 // to find.
@@ -81,52 +97,55 @@ pub fn balance(
       }
   }
 
-  inlets = supply.serving(tower)
-  outlets = drains.serving(tower)
-  intake = total_volume(inlets.map(flow => flow.counted))
-  drainage = total_volume(outlets.map(flow => flow.counted))
-
-  intake_problems = problems_with(inlets, :no_intake_meter)
-  drain_problems = problems_with(outlets, :no_drain_meter)
-  var problems = intake_problems + drain_problems
-  if problems.is_empty() and drainage > intake { problems.push(:drained_more_than_intake) }
-
+  intake = metering(supply.serving(tower), :no_intake_meter)
+  drainage = metering(drains.serving(tower), :no_drain_meter)
+  problems = problems_of(intake, drainage)
   (credit, credit_raised_from) = if problems.is_empty() {
-    (intake - drainage, none)
+    (intake.volume - drainage.volume, none)
   } else {
-    fallback_credit(intake, tariff)
+    fallback_credit(intake.volume, tariff)
   }
 
-  // An unread drain meter mustn't erase the surcharge, so what isn't credited counts as discharged,
-  // as far as the drains leave room for it.
-  var discharge = if drain_problems.is_empty() { drainage } else { max(drainage, intake - credit) }
-  if headroom is some(room) and room < (discharge - drainage).units {
-    discharge = drainage + Quantity.units(Int(room))
-  }
-
-  metered_on_neither_side = not intake_problems.is_empty() and not drain_problems.is_empty()
-  discharged_nothing = intake > 0 and discharge == 0
+  discharge = discharge_of(drainage, intake.volume - credit, headroom)
+  warning = warning_for(intake, drainage, discharge, is_measured: problems.is_empty())
   TowerBalance {
     tower,
-    intake,
-    drainage,
+    intake: intake.volume,
+    drainage: drainage.volume,
     credit,
     credit_raised_from,
     discharge,
     problems,
-    drained_nothing: problems.is_empty() and intake > 0 and drainage == 0,
-    metered_on_neither_side,
-    discharge_taken_as_zero: discharged_nothing
-      and not problems.is_empty()
-      and not metered_on_neither_side,
+    drained_nothing: warning == :drained_nothing,
+    metered_on_neither_side: warning == :metered_on_neither_side,
+    discharge_taken_as_zero: warning == :discharge_taken_as_zero,
   }
 }
 
-fn problems_with(side: [Flow], take if_unmetered: Problem) -> List<Problem> {
-  claim result.is_empty() == (side.size > 0 and every flow in side { flow.fault is none })
+// What a tower's meters count on one side, and any reasons to doubt it.
+data Metering { volume: Volume, problems: List<Problem> }
 
-  if side.is_empty() { return [if_unmetered] }
-  side.filter_map(flow => :faulty_meter(FaultyMeter { meter: flow.meter, fault: try flow.fault }))
+fn Metering.is_sound(self) -> Bool { @problems.is_empty() }
+
+fn metering(own: [Flow], take if_unmetered: Problem) -> Metering {
+  claim if succeeds { result.volume.units == own.sum(flow => flow.counted.units) }
+  claim if succeeds {
+    result.is_sound() == (own.size > 0 and every flow in own { flow.fault is none })
+  }
+
+  if own.is_empty() { return Metering { volume: 0, problems: [if_unmetered] } }
+  Metering {
+    volume: total_volume(own.map(flow => flow.counted)),
+    problems: own.filter_map(flow => :faulty_meter(FaultyMeter {
+      meter: flow.meter,
+      fault: try flow.fault,
+    })),
+  }
+}
+
+fn problems_of(intake: Metering, drainage: Metering) -> List<Problem> {
+  if not (intake.is_sound() and drainage.is_sound()) { return intake.problems + drainage.problems }
+  if drainage.volume > intake.volume { [:drained_more_than_intake] } else { [] }
 }
 
 // Returns the credit, and the share that it was raised from, if it was.
@@ -136,6 +155,30 @@ fn fallback_credit(intake: Volume, tariff: Tariff) -> (Volume, Volume?) {
   // Even the minimum can't credit a tower with more water than entered it.
   least = min(tariff.fallback_credit_minimum, intake)
   if least > share { (least, share) } else { (share, none) }
+}
+
+// An unread drain meter mustn't erase the surcharge, so what isn't credited counts as discharged,
+// as far as the drains leave room for it.
+fn discharge_of(drainage: Metering, uncredited: Volume, headroom: Headroom?) -> Volume {
+  if drainage.is_sound() { return drainage.volume }
+
+  unaccounted = remainder(uncredited, drainage.volume)
+  if headroom is some(room) and room < unaccounted.units {
+    drainage.volume + Quantity.units(Int(room))
+  } else {
+    drainage.volume + unaccounted
+  }
+}
+
+fn warning_for(
+  intake: Metering,
+  drainage: Metering,
+  discharge: Volume,
+  is_measured: Bool,
+) -> Warning? {
+  if not intake.is_sound() and not drainage.is_sound() { return :metered_on_neither_side }
+  if intake.volume == 0 or discharge > 0 { return none }
+  if is_measured { :drained_nothing } else { :discharge_taken_as_zero }
 }
 
 pub spec fn water_of(tower: Str, flows: [Flow]) -> Int {
