@@ -33,110 +33,102 @@ pub fn headroom_by_tower(outfalls: [Meter], logbook: Logbook, trims: Trims) -> M
   }
 
   gauges = outfalls.map(meter => meters.gauge(meter, logbook, trims))
-  var headroom = Map<Text, Headroom>()
-  _ = add_headroom_among(gauges, 0, edit headroom)
+  var found = survey_among(gauges, 0)
 
   prove every tower: Text {
     if not is_passed_on(tower, outfalls, evidence) {
-      headroom.has(tower) == has_ceiling(tower, outfalls, evidence)
-        and water_at(tower, places(outfalls, evidence)) + (headroom.get(tower) else 0)
+      found.headroom.has(tower) == has_ceiling(tower, outfalls, evidence)
+        and water_at(tower, places(outfalls, evidence)) + (found.headroom.get(tower) else 0)
           == ceiling(tower, outfalls, evidence)
     }
   } by {
     siblings_add_up(tower, gauges, outfalls, evidence, 0, 0)
   }
 
-  unbounded = Set.of(towers_passed_on(gauges))
-  headroom.retain((tower, _) => not unbounded.has(tower))
-  headroom
+  // A tower has no ceiling if some of its water leaves the site without passing a reliable meter.
+  unbounded = Set.of(found.unbounded)
+  found.headroom.retain((tower, _) => not unbounded.has(tower))
+  found.headroom
 }
 
-// Adds the room that these meters leave each tower, and returns all the water that they and the
-// meters inside them count.
-fn add_headroom_among(
-  siblings: [Gauge],
-  overrun: Volume,
-  edit headroom: Map<Text, Headroom>,
-) -> i128 {
-  claim result == counted_among(siblings, overrun.units)
-  claim every tower: Text {
-    (headroom.get(tower) else 0)
-      == ((old headroom).get(tower) else 0) + headroom_among(tower, siblings, overrun.units)
-  }
-
-  claim every tower: Text {
-    headroom.has(tower)
-      == ((old headroom).has(tower) or any each in siblings { is_bounded_within(tower, each) })
-  }
-
-  var counted: i128 = 0
-  for at, each in siblings {
-    invariant counted == counted_among(siblings[..at], overrun.units)
-    invariant every tower: Text {
-      (headroom.get(tower) else 0)
-        == ((old headroom).get(tower) else 0) + headroom_among(tower, siblings[..at], overrun.units)
-    }
-
-    counted += add_headroom_within(each, each.trusted_part(overrun), edit headroom)
-  }
-
-  counted
+// What some drain meters, and all those inside them, say about the towers' ceilings.
+data Survey {
+  // All the water that these meters count, in thousandths of a unit.
+  counted: i128 = 0,
+  // The room that the reliable ones leave each tower.
+  headroom: Map<Text, Headroom> = Map(),
+  // The tower of each meter whose water has passed no reliable meter yet.
+  unbounded: List<Text> = [],
 }
 
-fn add_headroom_within(drain: Gauge, trusted: Volume, edit headroom: Map<Text, Headroom>) -> i128 {
-  claim result == counted_within(drain, trusted.units)
-  claim every tower: Text {
-    (headroom.get(tower) else 0)
-      == ((old headroom).get(tower) else 0) + headroom_within(tower, drain, trusted.units)
-  }
+// Follows the water downstream as far as this meter, taking the three steps of a ceiling that
+// NOTES.md gives.
+fn survey_within(drain: Gauge, trusted: Volume) -> Survey {
+  claim is_survey_within(result, drain, trusted.units)
 
-  claim every tower: Text {
-    headroom.has(tower) == ((old headroom).has(tower) or is_bounded_within(tower, drain))
-  }
-
-  // For the towers that this meter bounds, its room replaces any that's found further in.
-  bounded = if drain.is_reliable() { towers_reaching(drain) } else { [] }
-  found_elsewhere = bounded.map(tower => headroom.get(tower) else 0)
-
-  inside = add_headroom_among(drain.submeters, remainder(drain.submetered, trusted), edit headroom)
+  var found = survey_among(drain.submeters, remainder(drain.submetered, trusted))
+  spec inside = found
   share = drain.share(trusted).units
-  spec found_inside = headroom
-  for at, tower in bounded {
-    invariant every other: Text {
-      if bounded[..at].has(other) {
-        headroom.get(other) is some(room)
-          and room
-            == ((old headroom).get(other) else 0) + headroom_within(other, drain, trusted.units)
-      } else {
-        headroom.get(other) == found_inside.get(other)
+  if drain.tower is some(tower) { found.unbounded.push(tower) }
+
+  // Step 1: if this meter is reliable, it's the nearest such one for all that's still unbounded.
+  if drain.is_reliable() {
+    for at, tower in found.unbounded {
+      invariant every other: Text {
+        if found.unbounded[..at].has(other) {
+          found.headroom.get(other) is some(room)
+            and room == headroom_within(other, drain, trusted.units)
+        } else {
+          found.headroom.get(other) == inside.headroom.get(other)
+        }
       }
+
+      // Step 2 leaves out the meters inside this one, so its room replaces any that they gave.
+      // Step 3 takes off what they count for others. Headroom is what's above the tower's own
+      // drainage, so that comes off too, both inside this meter and at it.
+      own = if drain.tower == tower { share } else { 0 }
+      found.headroom[tower] = drain.volume.units - found.counted - own
     }
 
-    own = if drain.tower == tower { share } else { 0 }
-    headroom[tower] = found_elsewhere[at] + drain.volume.units - inside - own
+    found.unbounded.clear()
   }
 
-  inside + share
+  found.counted += share
+  found
 }
 
-// Lists the tower of each meter that drains to this one with no reliable meter before it.
-fn towers_reaching(drain: Gauge) -> List<Text> {
-  claim every tower: Text {
-    result.has(tower) == reaches(tower, drain.meter, drain.evidence)
+// None of these meters is inside another, so step 2 adds up the room that they leave.
+fn survey_among(siblings: [Gauge], overrun: Volume) -> Survey {
+  claim is_survey_among(result, siblings, overrun.units)
+
+  var found = Survey {}
+  for at, each in siblings {
+    invariant is_survey_among(found, siblings[..at], overrun.units)
+
+    found.add(survey_within(each, each.trusted_part(overrun)))
   }
 
-  var towers = towers_passed_on(drain.submeters)
-  if drain.tower is some(tower) { towers.push(tower) }
-  towers
+  found
 }
 
-// The towers that these meters leave for one further downstream to bound.
-fn towers_passed_on(siblings: [Gauge]) -> List<Text> {
+fn Survey.add(edit self, take other: Survey) {
+  claim @counted == old @counted + old other.counted
   claim every tower: Text {
-    result.has(tower) == any each in siblings {
-      not is_reliable(each.meter, each.evidence) and reaches(tower, each.meter, each.evidence)
-    }
+    (@headroom.get(tower) else 0)
+      == ((old @headroom).get(tower) else 0) + ((old other).headroom.get(tower) else 0)
   }
 
-  siblings.flat_map(each => if each.is_reliable() { [] } else { towers_reaching(each) })
+  claim every tower: Text {
+    @headroom.has(tower) == ((old @headroom).has(tower) or (old other).headroom.has(tower))
+  }
+
+  claim every tower: Text {
+    @unbounded.has(tower) == ((old @unbounded).has(tower) or (old other).unbounded.has(tower))
+  }
+
+  // The smaller map goes into the larger, so that a tower isn't copied at every meter downstream.
+  if other.headroom.size > @headroom.size { swap(edit @headroom, edit other.headroom) }
+  for tower, room in other.headroom { @headroom.get_or_insert(tower, 0) += room }
+  @counted += other.counted
+  @unbounded.append(other.unbounded)
 }

@@ -1,6 +1,28 @@
 // Connects a tower's headroom with its ceiling and its drainage, for the proofs in ceilings.stet.
 part of ceilings
 
+spec fn is_survey_within(found: Survey, drain: Gauge, trusted: Int) -> Bool {
+  found.counted == counted_within(drain, trusted) and every tower: Text {
+    room_of(tower, found) == headroom_within(tower, drain, trusted)
+      and found.headroom.has(tower) == is_bounded_within(tower, drain)
+      and found.unbounded.has(tower) == is_unbounded_past(tower, drain)
+  }
+}
+
+spec fn is_survey_among(found: Survey, siblings: [Gauge], overrun: Int) -> Bool {
+  found.counted == counted_among(siblings, overrun) and every tower: Text {
+    room_of(tower, found) == headroom_among(tower, siblings, overrun)
+      and found.headroom.has(tower) == (any each in siblings { is_bounded_within(tower, each) })
+      and found.unbounded.has(tower) == (any each in siblings { is_unbounded_past(tower, each) })
+  }
+}
+
+spec fn room_of(tower: Text, found: Survey) -> Int { found.headroom.get(tower) else 0 }
+
+spec fn is_unbounded_past(tower: Text, drain: Gauge) -> Bool {
+  not is_reliable(drain.meter, drain.evidence) and reaches(tower, drain.meter, drain.evidence)
+}
+
 spec fn counted_within(drain: Gauge, trusted: Int) -> Int {
   overrun = max(drain.submetered.units - trusted, 0)
   share_at(drain.meter, trusted, drain.evidence)
