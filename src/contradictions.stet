@@ -32,10 +32,10 @@ pub fn log_of(readings: [Reading], applied: [Reset], span: Period) -> List<Entry
     result.has(entry) == entries_in(readings, applied, span).has(entry)
   }
 
-  var log = applied.map(reset => Entry.of_reset(reset))
-    + readings
-      .filter(reading => span.has_reading(reading))
-      .map(reading => Entry.of_reading(reading))
+  var log = applied.map(reset => Entry.of_reset(reset)) + readings.filter_map(reading => {
+    if span.has_reading(reading) { Entry.of_reading(reading) } else { none }
+  })
+
   prove log == entries_in(readings, applied, span)
   log.sort_by(entry => (entry.date, entry.is_reading))
   log
