@@ -1,24 +1,20 @@
 // Draws drains of any shape, whose meters are right, wrong or unread, and checks their bills
 // against a slow model that takes the steps in NOTES.md one by one. Volumes are in liters, and are
 // small so that they often tie.
-import ./bill
-import ./fixtures { city_tariff, july, meter, readings_of, sample, tower_meter }
+import ./bill { Bill }
+import ./fixtures { city_tariff, city_tariff_with_minimum, july, meter, sample, tower_meter }
 import ./meters { Flow, Meter }
+import ./pipework { Fitting, Pipework, Tower, readings_showing }
 import ./quantities { Quantity }
-import ./readings { Reading }
 import ./report
 import ./site { Site }
-import ./tariff { Tariff }
 import ./water { WaterBalance }
 
-type Tower = a | b
 type Liters = Int where 0 <= it <= 12
 type Day = Int where 1 <= it <= 31
 type Dial = unread | right | wrong(Liters)
 
-// A drain meter, and the water that really passes through it and through none of its submeters.
-// `parent` picks one of the drains before it, or none.
-data Drain { parent: u8, tower: Tower?, liters: Liters, dial: Dial }
+data Drain { fitting: Fitting, liters: Liters, dial: Dial }
 
 // A submeter of the utility's meter.
 data Inlet { tower: Tower, tens_of_liters: Liters, is_read: Bool }
@@ -30,66 +26,29 @@ data World {
   fallback_minimum: Liters?,
 }
 
-fn World.tariff(self) -> Tariff {
-  minimum = @fallback_minimum else return city_tariff()
-  Tariff { ..city_tariff(), fallback_credit_minimum: Quantity.units(minimum) }
-}
+// The drain meters, and what each shows.
+data Drains { tree: Pipework, shown: List<Int?> }
 
-fn World.positions(self) -> List<Int> { List.filled_by(@drains.size, at => at) }
-
-fn World.parent(self, at: Int) -> Int? {
-  steps_back = Int(@drains[at].parent) % (at + 1)
-  if steps_back == 0 { none } else { at - steps_back }
-}
-
-fn World.children(self, parent: Int?) -> List<Int> {
-  @positions().filter(at => @parent(at) == parent)
-}
-
-// The nearest comes first.
-fn World.downstream(self, at: Int) -> List<Int> {
-  parent = @parent(at) else return []
-  [parent] + @downstream(parent)
-}
-
-fn World.passed(self, at: Int) -> Int {
-  @drains[at].liters + @children(at).sum(child => @passed(child))
-}
-
-fn World.shown(self, at: Int) -> Int? {
-  match @drains[at].dial {
+fn World.laid_drains(self, has_one_outfall: Bool = false) -> Drains {
+  var tree = Pipework("out", @drains.map(drain => (drain.fitting, drain.liters)))
+  if has_one_outfall { tree = tree.inside_first() }
+  shown: List<Int?> = tree.positions().map(at => match @drains[at].dial {
     :unread => none
-    :right => @passed(at)
+    :right => tree.passed(at)
     :wrong(liters) => liters
-  }
-}
-
-fn World.submetered(self, at: Int) -> Int {
-  @children(at).sum(child => max(@shown(child) else 0, @submetered(child)))
-}
-
-fn World.meters_inside(self, parent: Int?) -> List<Meter> {
-  @children(parent).map(at => Meter {
-    id: "out{at}",
-    tower: @drains[at].tower.map(tower => Text(tower.name)),
-    submeters: @meters_inside(at),
   })
+
+  Drains { tree, shown }
 }
 
-fn read_as(id: Str, liters: Int) -> List<Reading> { readings_of([(id, Quantity.units(liters))]) }
-
-fn World.site(self) -> Site {
+fn World.site(self, drains: Drains) -> Site {
   var inlets = List<Meter>()
-  var readings = read_as("main", @inlets.sum(inlet => 10 * inlet.tens_of_liters))
+  var readings = readings_showing("main", @inlets.sum(inlet => 10 * inlet.tens_of_liters))
   for at, inlet in @inlets {
     inlets.push(tower_meter("in{at}", inlet.tower.name))
     if inlet.is_read {
-      readings.append(read_as("in{at}", 10 * inlet.tens_of_liters))
+      readings.append(readings_showing("in{at}", 10 * inlet.tens_of_liters))
     }
-  }
-
-  for at in @positions() {
-    if @shown(at) is some(liters) { readings.append(read_as("out{at}", liters)) }
   }
 
   Site {
@@ -97,35 +56,51 @@ fn World.site(self) -> Site {
     period: july(),
     towers: ["a", "b"],
     supply_meters: [meter("main", inlets)],
-    drain_meters: @meters_inside(none),
-    readings,
+    drain_meters: drains.tree.meters(),
+    readings: readings + drains.tree.readings(drains.shown),
     samples: @samples.map(((tower, day)) => sample(tower.name, day, "TDS", 2000)),
   }
 }
 
-fn World.nearest_sound_meter(self, from: Int) -> Int? {
-  ([from] + @downstream(from)).first_where(
-    at => @shown(at) is some(liters) and liters >= @submetered(at)
+fn World.bill(self, drains: Drains) -> Bill {
+  bill.calculate(@site(drains), city_tariff_with_minimum(@fallback_minimum))
+}
+
+fn Drains.submetered(self, at: Int) -> Int {
+  @tree.children(at).sum(child => max(@shown[child] else 0, @submetered(child)))
+}
+
+fn Drains.nearest_sound_meter(self, from: Int) -> Int? {
+  ([from] + @tree.around(from)).first_where(
+    at => @shown[at] is some(liters) and liters >= @submetered(at)
   )
 }
 
-fn World.is_inside_any(self, at: Int, others: [Int]) -> Bool {
-  @downstream(at).any(below => others.has(below))
+fn Drains.is_inside_any(self, at: Int, others: [Int]) -> Bool {
+  @tree.around(at).any(below => others.has(below))
 }
 
-fn World.ceiling(self, tower: Tower, rows: [Flow]) -> Int? {
+fn Drains.ceiling(self, tower: Tower, rows: [Flow]) -> Int? {
   var nearest = List<Int>()
-  for at, drain in @drains {
-    if drain.tower == tower { nearest.push_unique(try @nearest_sound_meter(at)) }
+  for at, pipe in @tree.pipes {
+    if pipe.tower == tower { nearest.push_unique(try @nearest_sound_meter(at)) }
   }
 
   if nearest.is_empty() { return none }
   outermost = nearest.filter(at => not @is_inside_any(at, nearest))
-  others = @positions()
-    .filter(at => @drains[at].tower != tower and @is_inside_any(at, outermost))
-    .map(at => "out{at}")
-  outermost.filter_map(at => @shown(at)).sum()
+  others = @tree.positions()
+    .filter(at => @tree.pipes[at].tower != tower and @is_inside_any(at, outermost))
+    .map(at => @tree.id(at))
+  outermost.filter_map(at => @shown[at]).sum()
     - rows.filter(row => others.has(row.meter)).sum(row => row.counted.units)
+}
+
+// The total of the read meters that have no read meter downstream.
+fn Drains.outflow(self) -> Int {
+  @tree.positions()
+    .filter(at => @tree.around(at).all(below => @shown[below] is none))
+    .filter_map(at => @shown[at])
+    .sum()
 }
 
 fn is_sound(tower: Tower, side: [Flow]) -> Bool {
@@ -134,7 +109,8 @@ fn is_sound(tower: Tower, side: [Flow]) -> Bool {
 }
 
 test "whatever the drains show, a discharge is held to its ceiling and no lower" (world: World) {
-  water = bill.calculate(world.site(), world.tariff()).water_balance
+  drains = world.laid_drains()
+  water = world.bill(drains).water_balance
   for at, tower in Tower.all {
     balance = water.towers[at]
     estimate = if is_sound(tower, water.drains) {
@@ -144,7 +120,7 @@ test "whatever the drains show, a discharge is held to its ceiling and no lower"
     }
 
     expect balance.discharge.units
-      == min(estimate, world.ceiling(tower, water.drains) else estimate)
+      == min(estimate, drains.ceiling(tower, water.drains) else estimate)
     expect balance.discharge >= balance.drainage
   }
 }
@@ -154,16 +130,17 @@ test "a tower isn't surcharged on more than really left through an outfall that'
 ) {
   // The outfall comes first, every other drain leads to it, and no meter is wrong.
   var world = generated
-  world.drains.insert(0, Drain { parent: 0, tower: none, liters: 0, dial: :right })
-  for at in 1..world.drains.size {
-    if world.parent(at) is none { world.drains[at].parent = 1 }
-    if world.drains[at].dial is :wrong(_) { world.drains[at].dial = :unread }
+  outfall = Drain { fitting: Fitting { parent: 0, tower: none }, liters: 0, dial: :right }
+  world.drains.insert(0, outfall)
+  for edit drain in world.drains {
+    if drain.dial is :wrong(_) { drain.dial = :unread }
   }
 
-  water = bill.calculate(world.site(), world.tariff()).water_balance
+  drains = world.laid_drains(has_one_outfall: true)
+  water = world.bill(drains).water_balance
   for at, tower in Tower.all {
-    if world.drains.any(drain => drain.tower == tower) {
-      expect water.towers[at].discharge.units <= world.passed(0)
+    if world.drains.any(drain => drain.fitting.tower == tower) {
+      expect water.towers[at].discharge.units <= drains.tree.passed(0)
     }
   }
 }
@@ -191,8 +168,7 @@ fn World.warnings(self, water: WaterBalance) -> List<Text> {
     }
   }
 
-  last_read = @positions().filter(at => @downstream(at).all(below => @shown(below) is none))
-  extra = last_read.filter_map(at => @shown(at)).sum() - (water.supplied - water.credited()).units
+  extra = @laid_drains().outflow() - (water.supplied - water.credited()).units
   if extra > 0 {
     due.push("the drains show {Quantity.units(extra)} m3 more than the supply less the credits")
   }
@@ -212,7 +188,7 @@ fn is_warning(line: Str) -> Bool {
 }
 
 test "a bill ends with each warning whose condition holds, and has no other" (world: World) {
-  itemized = bill.calculate(world.site(), world.tariff())
+  itemized = world.bill(world.laid_drains())
   due = world.warnings(itemized.water_balance).map(warning => "Note: {warning}.")
   lines = report.render(itemized).lines().map(line => Text(line))
   expect lines.last_items(due.size) == due
@@ -222,7 +198,7 @@ test "a bill ends with each warning whose condition holds, and has no other" (wo
 test "a tower that took in water and is surcharged on none is named in just one warning" (
   world: World,
 ) {
-  itemized = bill.calculate(world.site(), world.tariff())
+  itemized = world.bill(world.laid_drains())
   text = report.render(itemized)
   for tower in itemized.water_balance.towers {
     if tower.intake == 0 or tower.discharge > 0 { continue }
@@ -234,8 +210,8 @@ test "a tower that took in water and is surcharged on none is named in just one 
 test "each credit that the minimum changes is noted, right after its tower's fallback" (
   world: World,
 ) {
-  plain = bill.calculate(world.site(), city_tariff())
-  itemized = bill.calculate(world.site(), world.tariff())
+  plain = bill.calculate(world.site(world.laid_drains()), city_tariff())
+  itemized = world.bill(world.laid_drains())
   lines = report.render(itemized).lines().map(line => Text(line))
   var raised = 0
   for at, tower in itemized.water_balance.towers {

@@ -3,28 +3,20 @@
 import json
 import random
 import ./bill
-import ./fixtures { city_tariff, day, july, meter, reading, sample, tower_meter }
+import ./fixtures { KeyDay, city_tariff, day, july, meter, reading, sample, tower_meter }
 import ./quantities { Concentration, Volume }
 import ./readings { Reset }
 import ./site { Site }
 import ./tariff { Tariff }
-
-table Day | number: Int {
-  early   | 1
-  opening | 2
-  middle  | 15
-  closing | 30
-  late    | 31
-}
 
 type MeterId = main | inlet | outlet
 type Substance = tds | zinc | lead
 type Figure = Int where 0 <= it <= 3
 
 data Entries {
-  readings: List<(MeterId, Day, Figure)>,
-  resets: List<(MeterId, Day, Figure, Figure)>,
-  samples: List<(Day, Substance, Figure)>,
+  readings: List<(MeterId, KeyDay, Figure)>,
+  resets: List<(MeterId, KeyDay, Figure, Figure)>,
+  samples: List<(KeyDay, Substance, Figure)>,
   has_grace: Bool,
 }
 

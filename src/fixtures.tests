@@ -2,7 +2,7 @@
 import time { Date }
 import ./meters { Meter }
 import ./period { Period }
-import ./quantities { Concentration, Volume }
+import ./quantities { Concentration, Quantity, Volume }
 import ./readings { Reading }
 import ./site { Site }
 import ./strength { Sample }
@@ -12,6 +12,15 @@ pub fn day(number: Int) -> Date { Date.of(2026, 7, number) else panic("July has 
 
 // From July 2 to July 30, which leaves a day outside it at each end.
 pub fn july() -> Period { Period { start: day(2), end: day(30) } }
+
+// The days that matter to that period, for tests that draw entries which often share a date.
+pub table KeyDay | number: Int {
+  early          | 1
+  opening        | 2
+  middle         | 15
+  closing        | 30
+  late           | 31
+}
 
 pub fn reading(meter: Str, number: Int, register: Volume) -> Reading {
   Reading { meter, date: day(number), register }
@@ -61,6 +70,11 @@ pub fn city_tariff() -> Tariff {
     fallback_credit_percent: 20,
     strength_limits: [Limit { substance: "TDS", mg_per_l: 1000, rate: 0.5 }],
   }
+}
+
+pub fn city_tariff_with_minimum(liters: Int?) -> Tariff {
+  minimum = liters else return city_tariff()
+  Tariff { ..city_tariff(), fallback_credit_minimum: Quantity.units(minimum) }
 }
 
 pub fn sample(tower: Str, number: Int, substance: Str, mg_per_l: Concentration) -> Sample {

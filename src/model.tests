@@ -1,36 +1,31 @@
 // Builds sites from water flows that are known to be true, and checks their bills against the
 // truth. The expected values are worked out in whole liters and cents, with none of the library's
 // code.
-import ./bill
-import ./fixtures { city_tariff, july, reading, readings_of, sample }
-import ./meters { Meter }
-import ./quantities { Concentration, Quantity }
+import ./bill { Bill }
+import ./fixtures { city_tariff_with_minimum, july, reading, sample }
+import ./pipework { Fitting, Pipework, Tower, readings_showing }
+import ./quantities { Concentration }
 import ./readings { Reading }
 import ./site { Site }
-import ./tariff { Tariff }
 
-type Tower = a | b
 type Liters = Int where 0 <= it <= 500_000
 type MgPerLiter = Int where 0 <= it <= 3000
 
 // The ways in which a meter's readings can fail to give a volume.
 type Mishap = never_read | no_opening | no_closing | conflicting | ends_backward | dips
 
-// A meter, and the water that really passes through it and through none of its submeters. The first
-// pipe in a list is the outermost, and `parent` picks one of those before it. If its volume is
-// lost, `mishap` says how.
-data Pipe { parent: u8, tower: Tower?, liters: Liters, is_lost: Bool, mishap: Mishap }
+// If its volume is lost, `mishap` says how.
+data DrawnMeter { fitting: Fitting, liters: Liters, is_lost: Bool, mishap: Mishap }
 
 data World {
-  supply: List<Pipe>,
-  drains: List<Pipe>,
+  supply: List<DrawnMeter>,
+  drains: List<DrawnMeter>,
   samples: List<(Tower, MgPerLiter)>,
   fallback_minimum: Liters?,
 }
 
-fn World.tariff(self) -> Tariff {
-  minimum = @fallback_minimum else return city_tariff()
-  Tariff { ..city_tariff(), fallback_credit_minimum: Quantity.units(minimum) }
+fn World.bill(self, site: Site) -> Bill {
+  bill.calculate(site, city_tariff_with_minimum(@fallback_minimum))
 }
 
 // A fifth of the intake, or the minimum if that's more, but never more than came in.
@@ -38,55 +33,40 @@ fn World.fallback(self, intake: Int) -> Int {
   min(max(intake / 5, @fallback_minimum else 0), intake)
 }
 
-fn children(pipes: [Pipe], at: Int) -> List<Int> {
-  var found = List<Int>()
-  for child in at + 1..pipes.size {
-    if Int(pipes[child].parent) % child == at { found.push(child) }
-  }
-
-  found
-}
-
-fn passed(pipes: [Pipe], at: Int) -> Int {
-  pipes[at].liters + children(pipes, at).sum(child => passed(pipes, child))
-}
-
-fn tree(prefix: Str, pipes: [Pipe], at: Int) -> Meter {
-  Meter {
-    id: "{prefix}{at}",
-    tower: pipes[at].tower.map(tower => Text(tower.name)),
-    submeters: children(pipes, at).map(child => tree(prefix, pipes, child)),
-  }
-}
-
-// The utility's meter comes first in the supply, and its readings are never lost.
+// The first meter on each side is the outermost, and its readings are never lost.
 fn World.with_main(self) -> World {
-  main_pipe = Pipe { parent: 0, tower: none, liters: 1234, is_lost: false, mishap: :never_read }
-  World { ..self, supply: [main_pipe] + @supply, drains: [main_pipe] + @drains }
+  fitting = Fitting { parent: 0, tower: none }
+  outermost = DrawnMeter { fitting, liters: 1234, is_lost: false, mishap: :never_read }
+  World { ..self, supply: [outermost] + @supply, drains: [outermost] + @drains }
+}
+
+fn laid(prefix: Str, drawn: [DrawnMeter]) -> Pipework {
+  Pipework(prefix, drawn.map(each => (each.fitting, each.liters))).inside_first()
 }
 
 fn World.site(self, loses_readings: Bool) -> Site {
-  var site = Site {
+  (supply, drains) = (laid("in", @supply), laid("out", @drains))
+  Site {
     name: "Model",
     period: july(),
     towers: ["a", "b"],
-    supply_meters: [tree("in", @supply, 0)],
-    drain_meters: [tree("out", @drains, 0)],
+    supply_meters: supply.meters(),
+    drain_meters: drains.meters(),
+    readings: readings_taken(supply, @supply, loses_readings)
+      + readings_taken(drains, @drains, loses_readings),
     samples: @samples.map(((tower, level)) => sample(tower.name, 9, "TDS", Concentration(level))),
   }
+}
 
-  for prefix in ["in", "out"] {
-    pipes = if prefix == "in" { @supply } else { @drains }
-    for at, pipe in pipes {
-      id = "{prefix}{at}"
-      sound = readings_of([(id, Quantity.units(passed(pipes, at)))])
-      site.readings.append(
-        if loses_readings and pipe.is_lost { spoiled(id, sound, pipe.mishap) } else { sound }
-      )
+fn readings_taken(tree: Pipework, drawn: [DrawnMeter], loses_readings: Bool) -> List<Reading> {
+  tree.positions().flat_map(at => {
+    sound = readings_showing(tree.id(at), tree.passed(at))
+    if loses_readings and drawn[at].is_lost {
+      spoiled(tree.id(at), sound, drawn[at].mishap)
+    } else {
+      sound
     }
-  }
-
-  site
+  })
 }
 
 // Takes a meter's opening and closing readings.
@@ -102,8 +82,11 @@ fn spoiled(id: Str, sound: [Reading], mishap: Mishap) -> List<Reading> {
   }
 }
 
-fn serving(pipes: [Pipe], tower: Tower) -> List<Pipe> { pipes.filter(pipe => pipe.tower == tower) }
-fn liters_of(pipes: [Pipe]) -> Int { pipes.sum(pipe => pipe.liters) }
+fn serving(drawn: [DrawnMeter], tower: Tower) -> List<DrawnMeter> {
+  drawn.filter(each => each.fitting.tower == tower)
+}
+
+fn liters_of(drawn: [DrawnMeter]) -> Int { drawn.sum(each => each.liters) }
 fn nearest(amount: Int, divisor: Int) -> Int { (2 * amount + divisor) / (2 * divisor) }
 
 test "with every meter read, the bill is what the real flows cost" (generated: World) {
@@ -134,14 +117,14 @@ test "with every meter read, the bill is what the real flows cost" (generated: W
     }
   }
 
-  expect bill.calculate(world.site(false), world.tariff()).total.units == cents
+  expect world.bill(world.site(false)).total.units == cents
 }
 
 test "whichever readings are lost or spoiled, no tower is credited with water it didn't get" (
   generated: World,
 ) {
   world = generated.with_main()
-  water = bill.calculate(world.site(true), world.tariff()).water_balance
+  water = world.bill(world.site(true)).water_balance
   expect water.supplied.units == liters_of(world.supply)
 
   for at, tower in Tower.all {
@@ -149,7 +132,7 @@ test "whichever readings are lost or spoiled, no tower is credited with water it
     inlets = serving(world.supply, tower)
     outlets = serving(world.drains, tower)
     expect balance.intake.units <= liters_of(inlets)
-    if (inlets + outlets).any(pipe => pipe.is_lost) { expect not balance.problems.is_empty() }
+    if (inlets + outlets).any(each => each.is_lost) { expect not balance.problems.is_empty() }
 
     if balance.problems.is_empty() {
       expect balance.credit.units == liters_of(inlets) - liters_of(outlets)
@@ -168,25 +151,27 @@ test "a wrong volume is noticed just if it doesn't fit, and then spoils nothing 
   arbitrary: Liters,
 ) {
   world = generated.with_main()
-  (prefix, pipes) = if is_drain { ("out", world.drains) } else { ("in", world.supply) }
+  tree = if is_drain { laid("out", world.drains) } else { laid("in", world.supply) }
+  pipes = tree.pipes
   if pipes.size == 1 { return }
 
   wrong = 1 + Int(pick) % (pipes.size - 1)
-  least = passed(pipes, wrong) - pipes[wrong].liters
-  most = passed(pipes, wrong) + pipes[Int(pipes[wrong].parent) % wrong].liters
+  parent = pipes[wrong].parent else panic("only the first has none")
+  least = tree.passed(wrong) - pipes[wrong].liters
+  most = tree.passed(wrong) + pipes[parent].liters
   for shown in [0, max(least - 1, 0), least, most, most + 1, arbitrary] {
-    id = "{prefix}{wrong}"
+    id = tree.id(wrong)
     var site = fixtures.without_readings(world.site(false), id)
-    site.readings.append(readings_of([(id, Quantity.units(shown))]))
+    site.readings.append(readings_showing(id, shown))
 
-    water = bill.calculate(site, world.tariff()).water_balance
+    water = world.bill(site).water_balance
     rows = if is_drain { water.drains } else { water.supply }
     fits = least <= shown <= most
     expect rows.all(row => row.fault is none) == fits
     if fits { continue }
 
     for at, pipe in pipes {
-      row = rows.first_where(row => row.meter == "{prefix}{at}") else panic("each meter has a row")
+      row = rows.first_where(row => row.meter == tree.id(at)) else panic("each meter has a row")
       if row.fault is none { expect row.counted.units == pipe.liters }
     }
 

@@ -1,4 +1,4 @@
-import ./fixtures { day, july, reading }
+import ./fixtures { KeyDay, day, july, reading }
 import ./readings { DefectKind }
 
 fn usage_of(log: [(Int, Volume)], grace_days: GraceDays = 0, period: Period = july()) -> Usage {
@@ -65,18 +65,10 @@ test "readings are checked from the opening date through the closing one" {
   expect usage_of([(8, 99), (11, 5), (19, 50), (22, 0)], 3, days(10, 20)) == measured(45, 11, 19)
 }
 
-table Day | number: Int {
-  early   | 1
-  opening | 2
-  middle  | 15
-  closing | 30
-  late    | 31
-}
-
 type Register = Int where 0 <= it <= 3
 
 test "there's a volume just when both ends are read and no two readings disagree" (
-  entries: List<(Day, Register)>,
+  entries: List<(KeyDay, Register)>,
 ) {
   log = entries.map(((date, register)) => (date.number, Volume(register)))
   inside = log.filter(entry => 2 <= entry.0 <= 30)

@@ -1,12 +1,10 @@
-// Draws meters that are read on any day, reset and a little wrong, and checks their bills against
-// slow models that follow the words of NOTES.md. Volumes are in liters, and are small so that they
-// often tie.
-import json
+// Draws one meter that's read on any day and reset, and checks its row against a slow model that
+// follows its register day by day. Volumes are in liters, and are small so that they often tie.
 import ./bill
-import ./fixtures { city_tariff, day, meter, reading, readings_of }
-import ./meters { Flow, Meter }
+import ./fixtures { city_tariff, day, meter, reading }
+import ./meters { Flow }
 import ./period { Period }
-import ./quantities { Percent, Quantity }
+import ./quantities { Quantity }
 import ./readings { Reading, Reset }
 import ./site { Site }
 import ./tariff { Tariff }
@@ -181,120 +179,4 @@ test "two adjoining periods add up to the one that covers both" (
   earlier = diary.row(start, middle, grace).metered else return
   later = diary.row(middle, end, grace).metered else return
   expect diary.row(start, end, grace).metered == earlier + later
-}
-
-type Tower = a | b
-type Error = Int where -3 <= it <= 3
-
-// A meter, and the water that really passes through it and through none of its submeters. `parent`
-// picks one of the pipes before it, or none. It's unread if it has no `error`.
-data Pipe { parent: u8, tower: Tower?, liters: Liters, error: Error? }
-
-fn parent_of(pipes: [Pipe], at: Int) -> Int? {
-  steps_back = Int(pipes[at].parent) % (at + 1)
-  if steps_back == 0 { none } else { at - steps_back }
-}
-
-fn positions(pipes: [Pipe]) -> List<Int> { List.filled_by(pipes.size, at => at) }
-
-fn children(pipes: [Pipe], parent: Int?) -> List<Int> {
-  positions(pipes).filter(at => parent_of(pipes, at) == parent)
-}
-
-fn passed(pipes: [Pipe], at: Int) -> Int {
-  pipes[at].liters + children(pipes, at).sum(child => passed(pipes, child))
-}
-
-// The utility's meters are always read.
-fn untrimmed(pipes: [Pipe], is_supply: Bool) -> List<Int?> {
-  positions(pipes).map(at => {
-    is_utility = is_supply and parent_of(pipes, at) is none
-    error = if is_utility { pipes[at].error else 0 } else { try pipes[at].error }
-    max(passed(pipes, at) + error, 0)
-  })
-}
-
-fn nearest_read_outside(pipes: [Pipe], shown: [Int?], at: Int) -> Int? {
-  parent = try parent_of(pipes, at)
-  if shown[parent] is none { nearest_read_outside(pipes, shown, parent) } else { parent }
-}
-
-// Parents come before their submeters, so this works from the outside in.
-fn trimmed(pipes: [Pipe], shown: [Int?], tolerance: Percent) -> List<Int?> {
-  var volumes = copy shown
-  for at in positions(pipes) {
-    own = shown[at] else continue
-    room = volumes[at] else panic("a meter that's read stays read")
-    inner = positions(pipes).filter(each => nearest_read_outside(pipes, shown, each) == at)
-    total = inner.filter_map(each => shown[each]).sum()
-    if total * 10_000 > own * (10_000 + tolerance.units) or total <= room { continue }
-    for each in inner {
-      volumes[each] = shown[each].map(liters => liters * room / total)
-    }
-  }
-
-  volumes
-}
-
-fn meters_inside(prefix: Str, pipes: [Pipe], parent: Int?) -> List<Meter> {
-  children(pipes, parent).map(at => Meter {
-    id: "{prefix}{at}",
-    tower: pipes[at].tower.map(tower => Text(tower.name)),
-    submeters: meters_inside(prefix, pipes, at),
-  })
-}
-
-fn readings_for(prefix: Str, volumes: [Int?]) -> List<Reading> {
-  var found = List<Reading>()
-  for at, volume in volumes {
-    if volume is some(liters) {
-      found.append(readings_of([("{prefix}{at}", Quantity.units(liters))]))
-    }
-  }
-
-  found
-}
-
-// The same pipes are laid twice, as the supply and as the drains.
-fn site_showing(pipes: [Pipe], supply: [Int?], drains: [Int?]) -> Site {
-  Site {
-    name: "Model",
-    period: fixtures.july(),
-    towers: ["a", "b"],
-    supply_meters: meters_inside("in", pipes, none),
-    drain_meters: meters_inside("out", pipes, none),
-    readings: readings_for("in", supply) + readings_for("out", drains),
-    samples: [fixtures.sample("a", 9, "TDS", 900_000)],
-  }
-}
-
-fn with_trim_as_metered(row: Flow) -> Flow {
-  Flow { ..row, metered: row.trimmed_to else row.metered, trimmed_to: none }
-}
-
-test "a bill with trims is the bill for readings that were trimmed by hand" (
-  first: Pipe,
-  rest: List<Pipe>,
-  drawn_tolerance: Percent,
-) {
-  // Round figures often put a total just at the limit.
-  tolerance = each(drawn_tolerance, Percent(10), Percent(25), Percent(50))
-  pipes = [first] + rest
-  (supply, drains) = (untrimmed(pipes, true), untrimmed(pipes, false))
-  site = site_showing(pipes, supply, drains)
-  actual = bill.calculate(site, Tariff { ..city_tariff(), meter_tolerance_percent: tolerance })
-  doctored =
-    site_showing(pipes, trimmed(pipes, supply, tolerance), trimmed(pipes, drains, tolerance))
-  expected = bill.calculate(doctored, city_tariff())
-
-  (water, due) = (actual.water_balance, expected.water_balance)
-  rows = water.supply + water.drains
-  expect rows.map(with_trim_as_metered) == due.supply + due.drains
-  expect json.encode(water.towers) == json.encode(due.towers)
-  expect (water.unexplained_drainage, actual.total) == (due.unexplained_drainage, expected.total)
-
-  strict = bill.calculate(site, city_tariff()).water_balance
-  expect rows.map(row => row.metered) == (strict.supply + strict.drains).map(row => row.metered)
-  expect rows.all(row => row.trimmed_to is none or row.trimmed_to?.units != row.metered?.units)
-  expect water.supply.sum(row => row.counted) <= strict.supplied
 }
