@@ -5,7 +5,7 @@ import time { Date }
 import ./bill
 import ./contradictions { Entry }
 import ./evidence { Evidence }
-import ./meter_rules { are_rows_of, is_read, is_row_of, metered, places }
+import ./meter_rules { are_rows_of, is_read, is_row_of, places }
 import ./meters { Flow, Meter, all_meters, is_faultless }
 import ./period { Period }
 import ./reading_rules {
@@ -59,8 +59,8 @@ pub proof fn tolerated_readings_are_never_doubted(site: Site, tariff: Tariff) {
 spec fn are_close(meters: [Meter], evidence: Evidence) -> Bool {
   every meter in meters {
     is_read(meter, evidence)
-      and meter.submeters.sum(inner => metered(inner, evidence)) * 10_000
-        <= metered(meter, evidence) * (10_000 + evidence.tolerance.units)
+      and meter.submeters.sum(inner => untrimmed(inner.id, evidence)) * 10_000
+        <= untrimmed(meter.id, evidence) * (10_000 + evidence.tolerance.units)
   }
 }
 
@@ -74,7 +74,8 @@ pub proof fn adjoining_periods_add_up(site: Site, tariff: Tariff, meter: Meter, 
     Site { ..site, period: Period { start: site.period.start, end: next.end } }.evidence(tariff)
 
   claim if is_read(meter, first) and is_read(meter, second) {
-    is_read(meter, both) and metered(meter, both) == metered(meter, first) + metered(meter, second)
+    is_read(meter, both)
+      and untrimmed(meter.id, both) == untrimmed(meter.id, first) + untrimmed(meter.id, second)
   }
 
   if is_read(meter, first) and is_read(meter, second) {

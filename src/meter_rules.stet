@@ -2,18 +2,12 @@
 // of this runs: it's what meters.stet is proved against. Volumes are in thousandths of a unit.
 import ./evidence { Evidence }
 import ./meters { Fault, Flow, Meter }
-import ./reading_rules { advance, are_reset_dates, is_in, is_sound, stand_in }
-import ./trim_rules { trimmed }
+import ./reading_rules { are_reset_dates, is_in, is_sound, stand_in }
+import ./trim_rules { trimmed, untrimmed }
 
 pub spec fn is_read(meter: Meter, evidence: Evidence) -> Bool {
   opaque
   is_sound(evidence.about(meter.id))
-}
-
-// The volume of a meter that's read, before any trim.
-pub spec fn metered(meter: Meter, evidence: Evidence) -> Int {
-  opaque
-  advance(evidence.about(meter.id))
 }
 
 // An unread meter stands for its submeters.
@@ -36,7 +30,7 @@ pub spec fn implied(meter: Meter, evidence: Evidence) -> Int {
 // The untrimmed total of the read meters here that aren't inside another read one.
 pub spec fn outermost_read(meter: Meter, evidence: Evidence) -> Int {
   if is_read(meter, evidence) {
-    metered(meter, evidence)
+    untrimmed(meter.id, evidence)
   } else {
     meter.submeters.sum(submeter => outermost_read(submeter, evidence))
   }
@@ -114,7 +108,7 @@ pub spec fn is_row_of(flow: Flow, place: Place) -> Bool {
     and flow.tower == meter.tower
     and flow.depth == place.depth
     and (flow.metered is not none) == is_read(meter, evidence)
-    and (if flow.metered is some(volume) { volume.units == metered(meter, evidence) })
+    and (if flow.metered is some(volume) { volume.units == untrimmed(meter.id, evidence) })
     and has_due_adjustments(flow, meter, evidence)
     and flow.counted.units == share_at(meter, place.trusted, evidence)
     and is_fault_of(flow.fault, place)
@@ -128,7 +122,7 @@ pub spec fn has_due_adjustments(flow: Flow, meter: Meter, evidence: Evidence) ->
     flow.opening_stand_in == stand_in(history, evidence.period.start)
       and flow.closing_stand_in == stand_in(history, evidence.period.end)
       and are_reset_dates(flow.reset_dates, history)
-      and (flow.trimmed_to is not none) == (volume != metered(meter, evidence))
+      and (flow.trimmed_to is not none) == (volume != untrimmed(meter.id, evidence))
       and (if flow.trimmed_to is some(listed) { listed.units == volume })
   } else {
     flow.opening_stand_in is none

@@ -176,7 +176,7 @@ pub fn trace(outermost: [Meter], logbook: Logbook, trims: Trims) -> List<Flow> {
 }
 
 pub spec fn counted(flows: [Flow]) -> Int { flows.sum(flow => flow.counted.units) }
-spec fn shown(gauges: [Gauge]) -> Int { gauges.sum(each => each.volume.units) }
+spec fn total_shown(gauges: [Gauge]) -> Int { gauges.sum(each => each.volume.units) }
 spec fn implied_by(gauges: [Gauge]) -> Int { gauges.sum(each => each.implied().units) }
 
 pub spec fn is_faultless(flows: [Flow]) -> Bool {
@@ -194,12 +194,15 @@ pub spec fn are_nested(flows: [Flow], outermost: Int) -> Bool {
 // Together these meters imply `overrun` more than can have reached them. Any one of them could be
 // the one that's wrong, so there's only room for what each implies less the whole overrun.
 fn trace_siblings(siblings: [Gauge], overrun: Volume, depth: Size) -> List<Flow> {
-  claim if succeeds { counted(result) <= shown(siblings) }
+  claim if succeeds { counted(result) <= total_shown(siblings) }
   claim if succeeds {
     counted(result) <= max(implied_by(siblings) - overrun.units, 0)
   }
 
-  claim if succeeds and overrun == 0 and is_faultless(result) { counted(result) == shown(siblings) }
+  claim if succeeds and overrun == 0 and is_faultless(result) {
+    counted(result) == total_shown(siblings)
+  }
+
   claim if succeeds {
     are_rows_of(result, places_of(siblings, overrun.units, depth))
   }
@@ -208,9 +211,12 @@ fn trace_siblings(siblings: [Gauge], overrun: Volume, depth: Size) -> List<Flow>
 
   var flows = List<Flow>()
   for at, each in siblings {
-    invariant counted(flows) <= shown(siblings[..at])
+    invariant counted(flows) <= total_shown(siblings[..at])
     invariant counted(flows) <= max(implied_by(siblings[..at]) - overrun.units, 0)
-    invariant if overrun == 0 and is_faultless(flows) { counted(flows) == shown(siblings[..at]) }
+    invariant if overrun == 0 and is_faultless(flows) {
+      counted(flows) == total_shown(siblings[..at])
+    }
+
     invariant are_rows_of(flows, places_of(siblings[..at], overrun.units, depth))
     invariant are_nested(flows, depth)
 

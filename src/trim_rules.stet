@@ -1,7 +1,7 @@
 // How meters that disagree a little are trimmed. None of this runs: it's what trims.stet is proved
 // against. Volumes are in thousandths of a unit.
 import ./evidence { Evidence }
-import ./meter_rules { is_read, metered, outermost_read }
+import ./meter_rules { is_read, outermost_read }
 import ./meters { Meter }
 import ./reading_rules { advance }
 
@@ -17,7 +17,7 @@ pub spec fn follows_trim_rule(evidence: Evidence) -> Bool {
 
 // An unread meter passes the ratio on to those inside it.
 pub spec fn is_trimmed_by(meter: Meter, ratio: Ratio, evidence: Evidence) -> Bool {
-  own = metered(meter, evidence)
+  own = untrimmed(meter.id, evidence)
   volume = trimmed(meter.id, evidence)
   inside = if is_read(meter, evidence) { ratio_inside(meter, volume, evidence) } else { ratio }
   volume == (if is_read(meter, evidence) { scaled(own, ratio) } else { own })
@@ -28,7 +28,7 @@ pub spec fn is_trimmed_by(meter: Meter, ratio: Ratio, evidence: Evidence) -> Boo
 // are multiplied by.
 pub spec fn ratio_inside(meter: Meter, volume: Int, evidence: Evidence) -> Ratio {
   total = meter.submeters.sum(inner => outermost_read(inner, evidence))
-  own = metered(meter, evidence)
+  own = untrimmed(meter.id, evidence)
   is_tolerated = (total - own) * 10_000 <= own * evidence.tolerance.units
   if is_tolerated and total > volume {
     Ratio { numerator: volume, denominator: total }
@@ -45,7 +45,7 @@ pub spec data Outcome { id: Text, volume: Int }
 
 // Lists the volume that each meter ends up with, with every parent before its submeters.
 pub spec fn outcomes_within(meter: Meter, ratio: Ratio, evidence: Evidence) -> [Outcome] {
-  own = metered(meter, evidence)
+  own = untrimmed(meter.id, evidence)
   volume = if is_read(meter, evidence) { scaled(own, ratio) } else { own }
   inside = if is_read(meter, evidence) { ratio_inside(meter, volume, evidence) } else { ratio }
   [Outcome { id: meter.id, volume }]
@@ -69,4 +69,8 @@ pub spec fn trimmed(id: Text, evidence: Evidence) -> Int {
   listed[at].volume
 }
 
-pub spec fn untrimmed(id: Text, evidence: Evidence) -> Int { advance(evidence.about(id)) }
+// The volume of a read meter, before any trim.
+pub spec fn untrimmed(id: Text, evidence: Evidence) -> Int {
+  opaque
+  advance(evidence.about(id))
+}

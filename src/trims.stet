@@ -3,7 +3,7 @@ part proofs/trims
 
 import ./evidence { Evidence }
 import ./logbook { Logbook }
-import ./meter_rules { is_read, metered }
+import ./meter_rules { is_read }
 import ./meters { Meter, all_meters, total_read }
 import ./quantities { Percent, Quantity, Volume }
 import ./site { Site, has_id, have_distinct_ids }

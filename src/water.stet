@@ -3,7 +3,7 @@ import json { Json }
 import ./ceiling_rules { ceiling, has_ceiling }
 import ./ceilings { Headroom, headroom_by_tower }
 import ./logbook { Logbook }
-import ./meter_rules { Place, are_rows_of, is_read, metered, outermost_read, places, water_at }
+import ./meter_rules { Place, are_rows_of, is_read, outermost_read, places, water_at }
 import ./meters { Flow, Meter, counted, total_read, trace }
 import ./quantities { Quantity, TooLarge, Volume, total_volume }
 import ./site { Site, SiteError, are_distinct }
@@ -58,7 +58,7 @@ pub fn balance(site: Site, tariff: Tariff) -> WaterBalance {
   supplied = total_supplied(site.supply_meters, logbook)
   trims = Trims(site, tariff, logbook)
   prove every meter in site.supply_meters {
-    meter_rules.shown(meter, logbook.evidence) == metered(meter, logbook.evidence)
+    meter_rules.shown(meter, logbook.evidence) == untrimmed(meter.id, logbook.evidence)
   }
 
   prove supplied.units
@@ -84,7 +84,7 @@ pub fn balance(site: Site, tariff: Tariff) -> WaterBalance {
 pub spec fn WaterBalance.follows_readings(self, site: Site, tariff: Tariff) -> Bool {
   evidence = site.evidence(tariff)
   (every meter in site.supply_meters { is_read(meter, evidence) })
-    and @supplied.units == site.supply_meters.sum(meter => metered(meter, evidence))
+    and @supplied.units == site.supply_meters.sum(meter => untrimmed(meter.id, evidence))
     and are_rows_of(@supply, places(site.supply_meters, evidence))
     and are_rows_of(@drains, places(site.drain_meters, evidence))
 }
@@ -142,7 +142,7 @@ fn total_supplied(utility_meters: [Meter], logbook: Logbook) -> Volume {
   }
 
   claim if succeeds {
-    result.units == utility_meters.sum(meter => metered(meter, logbook.evidence))
+    result.units == utility_meters.sum(meter => untrimmed(meter.id, logbook.evidence))
   }
 
   claim if (every meter in utility_meters { is_read(meter, logbook.evidence) }) {
@@ -157,7 +157,7 @@ fn total_supplied(utility_meters: [Meter], logbook: Logbook) -> Volume {
 fn utility_volume(meter: Meter, logbook: Logbook) -> Volume {
   claim if succeeds { is_read(meter, logbook.evidence) }
   claim if is_read(meter, logbook.evidence) { succeeds or fails TooLarge }
-  claim if succeeds { result.units == metered(meter, logbook.evidence) }
+  claim if succeeds { result.units == untrimmed(meter.id, logbook.evidence) }
 
   match logbook.usage_of(meter.id) {
     :measured(measurement) => measurement.volume

@@ -12,7 +12,7 @@ proof fn rows_are_lowered(rows: [Flow], outermost: [Meter], evidence: Evidence) 
 }
 
 spec fn move_forward(meters: [Meter], evidence: Evidence) -> Bool {
-  every meter in meters { metered(meter, evidence) >= 0 }
+  every meter in meters { untrimmed(meter.id, evidence) >= 0 }
 }
 
 proof fn close_rows_add_up(rows: [Flow], outermost: [Meter], evidence: Evidence) {
@@ -35,13 +35,13 @@ proof fn close_siblings_add_up(siblings: [Meter], ratio: Ratio, evidence: Eviden
   require every meter in siblings { is_trimmed_by(meter, ratio, evidence) }
   claim all_add_up(siblings, evidence)
   claim siblings.sum(meter => trimmed(meter.id, evidence)) * ratio.denominator
-    <= siblings.sum(meter => metered(meter, evidence)) * ratio.numerator
+    <= siblings.sum(meter => untrimmed(meter.id, evidence)) * ratio.numerator
 
   if siblings.last() is some(last) {
     rest = siblings[..siblings.size - 1]
     prove all_meters(siblings) == all_meters(rest) + [last] + all_meters(last.submeters)
     close_siblings_add_up(rest, ratio, evidence)
-    prove trimmed(last.id, evidence) == scaled(metered(last, evidence), ratio)
+    prove trimmed(last.id, evidence) == scaled(untrimmed(last.id, evidence), ratio)
     close_tree_adds_up(last, ratio, evidence)
   }
 }
@@ -49,7 +49,7 @@ proof fn close_siblings_add_up(siblings: [Meter], ratio: Ratio, evidence: Eviden
 proof fn close_tree_adds_up(meter: Meter, ratio: Ratio, evidence: Evidence) {
   spec inner = all_meters(meter.submeters)
   spec volume = trimmed(meter.id, evidence)
-  spec total = meter.submeters.sum(each => metered(each, evidence))
+  spec total = meter.submeters.sum(each => untrimmed(each.id, evidence))
 
   require are_close([meter], evidence), are_close(inner, evidence), move_forward(inner, evidence)
   require is_trimmed_by(meter, ratio, evidence), volume >= 0

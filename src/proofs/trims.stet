@@ -46,7 +46,7 @@ proof fn tree_is_listed(meter: Meter, ratio: Ratio, evidence: Evidence) {
   claim if evidence.tolerance == 0 and ratio == whole() { are_unchanged(listed, evidence) }
 
   inside = if is_read(meter, evidence) {
-    ratio_inside(meter, scaled(metered(meter, evidence), ratio), evidence)
+    ratio_inside(meter, scaled(untrimmed(meter.id, evidence), ratio), evidence)
   } else {
     ratio
   }
