@@ -1,5 +1,73 @@
-// The lemmas behind minimum_safeguards.stet.
-part of minimum_safeguards
+// The lemmas behind credit_safeguards.stet.
+part of credit_safeguards
+
+import ../bill { Bill }
+import ../charge_rules { Item, credit_item, items_due, items_of, surcharge_items }
+import ../lines { Line, cents_of, steps_per_cent }
+import ../meter_rules {
+  Place, are_rows_of, implied, is_contradictory, is_read, is_row_of, places, shown,
+}
+import ../meters { Flow }
+import ../quantities { Concentration, Rate }
+import ../repeats { distinct }
+import ../strength { Pairing, Sample, Strength, are_assessments_of, pairings, results_for }
+import ../tariff { Limit, Units }
+import ../towers { is_metered, water_of }
+import ../water { WaterBalance }
+
+proof fn uncontradicted_meter_covers(meter: Meter, evidence: Evidence) {
+  require is_read(meter, evidence), not is_contradictory(meter, evidence)
+  claim covers_its_submeters(meter, evidence)
+  claim implied(meter, evidence) == passed(meter, evidence)
+
+  meter_safeguards.inner_meters_are_implied(meter, evidence)
+}
+
+proof fn faultless_row_is_sound(row: Flow, place: Place) {
+  spec meter = place.meter
+  spec evidence = place.evidence
+
+  require is_row_of(row, place), place.trusted <= shown(meter, evidence), row.fault is none
+  require every submeter in meter.submeters {
+    is_read(submeter, evidence) or submeter.tower != meter.tower
+  }
+
+  claim adds_up(meter, evidence) and row.counted.units == own_share(meter, evidence)
+  claim every submeter in meter.submeters { covers_its_submeters(submeter, evidence) }
+
+  prove every submeter in meter.submeters {
+    covers_its_submeters(submeter, evidence)
+      and implied(submeter, evidence) == passed(submeter, evidence)
+  } by {
+    uncontradicted_meter_covers(submeter, evidence)
+  }
+}
+
+proof fn trusted_rows_are_sound(tower: Text, rows: [Flow], outermost: [Meter], evidence: Evidence) {
+  spec meters = all_meters(outermost)
+
+  require are_rows_of(rows, places(outermost, evidence)), is_metered(tower, rows)
+
+  claim is_soundly_metered(tower, meters, evidence)
+  claim water_of(tower, rows) == share_of(tower, meters, evidence)
+
+  meter_safeguards.siblings_are_listed(outermost, 0, 0, evidence)
+  meter_safeguards.submeters_are_listed(outermost)
+  prove every at in 0..rows.size {
+    rows[at].tower == meters[at].tower
+      and (if rows[at].fault is none { is_read(meters[at], evidence) })
+  }
+
+  prove every at in 0..rows.size {
+    if meters[at].tower == tower {
+      adds_up(meters[at], evidence)
+        and rows[at].counted.units == own_share(meters[at], evidence)
+        and every submeter in meters[at].submeters { covers_its_submeters(submeter, evidence) }
+    }
+  } by {
+    faultless_row_is_sound(rows[at], places(outermost, evidence)[at])
+  }
+}
 
 spec fn follows_rules(water: WaterBalance, site: Site, tariff: Tariff) -> Bool {
   water.follows_readings(site, tariff)

@@ -1,5 +1,10 @@
-// The lemmas behind safeguards.stet.
-part of safeguards
+// The lemmas behind meter_safeguards.stet.
+part of meter_safeguards
+
+import ../meter_rules {
+  Place, are_rows_of, implied, is_contradictory, is_row_of, places, places_among, places_within,
+  shown, submetered, trusted_part,
+}
 
 proof fn tree_is_listed(meter: Meter, trusted: Int, depth: Int, evidence: Evidence) {
   require trusted <= shown(meter, evidence)
@@ -34,7 +39,7 @@ spec fn are_places_of(listed: [Place], meters: [Meter], evidence: Evidence) -> B
   }
 }
 
-proof fn inner_meters_are_implied(meter: Meter, evidence: Evidence) {
+pub proof fn inner_meters_are_implied(meter: Meter, evidence: Evidence) {
   claim every inner in all_meters(meter.submeters) {
     implied(inner, evidence) <= submetered(meter, evidence)
   }
@@ -87,60 +92,6 @@ pub proof fn submeters_are_listed(siblings: [Meter]) {
   }
 }
 
-proof fn uncontradicted_meter_covers(meter: Meter, evidence: Evidence) {
-  require is_read(meter, evidence), not is_contradictory(meter, evidence)
-  claim covers_its_submeters(meter, evidence)
-  claim implied(meter, evidence) == passed(meter, evidence)
-
-  inner_meters_are_implied(meter, evidence)
-}
-
-proof fn faultless_row_is_sound(row: Flow, place: Place) {
-  spec meter = place.meter
-  spec evidence = place.evidence
-
-  require is_row_of(row, place), place.trusted <= shown(meter, evidence), row.fault is none
-  require every submeter in meter.submeters {
-    is_read(submeter, evidence) or submeter.tower != meter.tower
-  }
-
-  claim adds_up(meter, evidence) and row.counted.units == own_share(meter, evidence)
-  claim every submeter in meter.submeters { covers_its_submeters(submeter, evidence) }
-
-  prove every submeter in meter.submeters {
-    covers_its_submeters(submeter, evidence)
-      and implied(submeter, evidence) == passed(submeter, evidence)
-  } by {
-    uncontradicted_meter_covers(submeter, evidence)
-  }
-}
-
-proof fn trusted_rows_are_sound(tower: Text, rows: [Flow], outermost: [Meter], evidence: Evidence) {
-  spec meters = all_meters(outermost)
-
-  require are_rows_of(rows, places(outermost, evidence)), is_metered(tower, rows)
-
-  claim is_soundly_metered(tower, meters, evidence)
-  claim water_of(tower, rows) == share_of(tower, meters, evidence)
-
-  siblings_are_listed(outermost, 0, 0, evidence)
-  submeters_are_listed(outermost)
-  prove every at in 0..rows.size {
-    rows[at].tower == meters[at].tower
-      and (if rows[at].fault is none { is_read(meters[at], evidence) })
-  }
-
-  prove every at in 0..rows.size {
-    if meters[at].tower == tower {
-      adds_up(meters[at], evidence)
-        and rows[at].counted.units == own_share(meters[at], evidence)
-        and every submeter in meters[at].submeters { covers_its_submeters(submeter, evidence) }
-    }
-  } by {
-    faultless_row_is_sound(rows[at], places(outermost, evidence)[at])
-  }
-}
-
 spec fn is_clear(place: Place) -> Bool {
   opaque
   Place { meter, evidence, .. } = place
@@ -182,25 +133,4 @@ proof fn sound_rows_are_faultless(rows: [Flow], outermost: [Meter], evidence: Ev
   claim if all_add_up(outermost, evidence) { is_faultless(rows) }
 
   if all_add_up(outermost, evidence) { sound_siblings_are_clear(outermost, 0, evidence) }
-}
-
-proof fn ceiling_fits_the_meter(tower: Text, meter: Meter, trusted: Int, evidence: Evidence) {
-  claim ceiling_within(tower, meter, trusted, evidence)
-    <= if carries(meter, tower) { implied(meter, evidence) } else { 0 }
-}
-
-proof fn ceiling_fits_the_outfalls(tower: Text, outfalls: [Meter], evidence: Evidence) {
-  spec used = outfalls_of(tower, outfalls)
-
-  claim if are_believable(used, evidence) {
-    has_ceiling(tower, outfalls, evidence)
-      and ceiling(tower, outfalls, evidence) <= used.sum(outfall => passed(outfall, evidence))
-  }
-
-  prove every meter in outfalls {
-    ceiling_within(tower, meter, trusted_part(meter, 0, evidence), evidence)
-      <= if carries(meter, tower) { implied(meter, evidence) } else { 0 }
-  } by {
-    ceiling_fits_the_meter(tower, meter, trusted_part(meter, 0, evidence), evidence)
-  }
 }
