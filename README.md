@@ -1,20 +1,78 @@
 # Cooling tower water bill
 
-A Stet library, with a small command, that calculates a data center's water and sewer charges. It
-balances each cooling tower's intake against its drainage, credits the water that evaporated, and
-surcharges dissolved material above the tariff's limits. The result is an itemized bill with the
-water balance behind it.
+This program calculates a data center's water and sewer bill. Cooling towers evaporate much of the
+water that they take in, so the site shouldn't pay sewer rates on all of it. You supply the utility's
+tariff and your meters, readings and discharge samples. The program credits the water that evaporated,
+surcharges dissolved material above the tariff's limits, and returns an itemized bill with the water
+balance behind it. It's a library, written in Stet, with a small command that drives it.
 
-## The command
+## Billing a site
+
+From this folder, build the command, and give it a tariff and a site:
 
     stet build
     tmp/main examples/tariff.json examples/site.json
-    tmp/main --json examples/tariff.json examples/site.json
 
-The first run prints [examples/bill.txt](examples/bill.txt). The command exits with 1 if it refuses
-the input, 2 for a wrong argument or an unreadable file, and 3 if the output was lost.
+It prints [examples/bill.txt](examples/bill.txt), which begins with the charges:
 
-**The tariff** ([example](examples/tariff.json))
+    Riverton Data Center: water and sewer bill, 2026-07-01 to 2026-08-01
+    Tariff: Riverton Water, Schedule C
+
+    Charges                          Quantity        Rate      Amount
+    Fixed charge: 6-inch service                               412.50
+    Water: block 1                  2,000.000  kgal  3.85    7,700.00
+    Water: block 2                  3,200.000  kgal  4.40   14,080.00
+    Sewer: all water supplied       5,200.000  kgal  7.15   37,180.00
+    Evaporation credit: tower CT-1  2,400.000  kgal  7.15  -17,160.00
+    Fallback credit: tower CT-2       450.000  kgal  7.15   -3,217.50
+    Surcharge: tower CT-1, TDS      3,502.800  lb    0.12      420.34
+    Surcharge: tower CT-2, TDS      1,688.850  lb    0.12      202.66
+    Total                                                   39,618.00
+
+Tables of the meters, the towers and the samples follow. The bill ends with notes on anything that
+you should look into before it's paid. Here they explain why tower CT-2's credit is so small:
+
+    Note: meter blowdown-2 has no reading on 2026-08-01.
+    Note: tower CT-2 gets the fallback credit, because meter blowdown-2 is in doubt.
+
+To bill your own site, copy those two files and change them as [The input](#the-input) describes. To
+get the bill as JSON, put `--json` before the files. The command exits with 1 if it refuses the input,
+with 2 for a wrong argument or an unreadable file, and with 3 if it couldn't write all of its output.
+
+## How a bill is worked out
+
+**Meters.** A meter can have *submeters*, whose water also passes through it. Each drop is *counted*
+at the innermost meter that it passes, and belongs to that meter's tower, if it names one. The
+outermost supply meters are the utility's. What they show is the *supply*, even if their submeters
+show more, and it's charged once as water and once as sewage.
+
+A meter is *read* if it has an opening and a closing reading, and nothing from one to the other
+conflicts or runs backward. Otherwise it's *unread*, and if it's the utility's, there's no bill. A
+meter is *in doubt* if its own share of the water can't be relied on, because it's unread, it
+disagrees with the meters inside it or around it, or an unread submeter may take its water elsewhere.
+
+**Credits.** A tower's *intake* is the water that's counted at its supply meters, and its *drainage*
+is what's counted at its drain meters. The tower is *measured* if it has meters of both kinds, none of
+them is in doubt, and it drained no more than it took in. It's then credited, at the sewer rate, with
+its intake less its drainage.
+
+Any other tower gets the *fallback* credit. That's the tariff's share of its intake, or the tariff's
+minimum if that's more, but never more than the intake. With a minimum of 500, a tower that took in
+300 gets 300, and one whose only intake meter is unread gets nothing.
+
+**Surcharges.** If the mean of a tower's samples is above a limit, the tower pays for the excess mass
+in its *discharge*. That's its drainage, unless it has no drain meter or one that's in doubt. Then the
+discharge rises to the intake that wasn't credited, up to a *ceiling*: the water that its own drain
+meters, or those downstream, leave room for. The readings can't say how two unread towers split a
+drain that they share. Each gets its own ceiling, so together they can be surcharged on more than that
+drain shows.
+
+Fixed charges, water blocks and the fallback's minimum aren't prorated by the period's length.
+[NOTES.md](NOTES.md) has the finer rules.
+
+## The input
+
+The tariff is a JSON file like [this example](examples/tariff.json), with these fields.
 
 | Field | Meaning |
 |-|-|
@@ -23,13 +81,13 @@ the input, 2 for a wrong argument or an unreadable file, and 3 if the output was
 | `fixed_charges` | Optional. Each has a `name` and an `amount`. |
 | `water_blocks` | Each `rate` applies to the water `above` a volume, as far as the next block. The first is above 0. |
 | `sewer_rate` | Charged on all the water supplied, less the credits. |
-| `fallback_credit_percent` | The share of its intake credited to a tower with missing or contradictory readings. |
+| `fallback_credit_percent` | The share of its intake credited to a tower that gets the fallback. |
 | `fallback_credit_minimum` | Optional, by default 0. The least volume credited to such a tower on each bill, but never more than its intake. |
 | `strength_limits` | Optional. Each has a `substance`, its limit in `mg_per_l`, and a `rate` for each kg or lb of excess. |
 | `reading_grace_days` | Optional, from 0 to 10. How far from the period's first or last date a meter may be read. The utility's own meters get no grace. |
-| `meter_tolerance_percent` | Optional, from 0 to 100. How much more than a meter those inside it may show, and be trimmed to fit. |
+| `meter_tolerance_percent` | Optional, from 0 to 100. How much more than a meter those inside it may show without being put in doubt. |
 
-**The site** ([example](examples/site.json))
+The site is a JSON file like [this example](examples/site.json), with these fields.
 
 | Field | Meaning |
 |-|-|
@@ -38,22 +96,30 @@ the input, 2 for a wrong argument or an unreadable file, and 3 if the output was
 | `supply_meters` | The utility's meters. A meter has an `id`, and may have `submeters` and a `tower`. The water that passes through it, and through none of its submeters, belongs to that tower. |
 | `drain_meters` | Meters of the same form, on the towers' drains. Here a parent is downstream of its submeters. |
 | `readings` | Each has a `meter`, a `date` and the cumulative `register`. |
-| `resets` | Optional. Each has a `meter`, a `date`, the old register's last figure `from`, and the new one's first `to`. |
+| `resets` | Optional. A register that rolled over or was replaced has a `meter`, a `date`, the old register's last figure `from`, and the new one's first `to`. |
 | `samples` | Each has a `tower`, a `date`, a `substance` and `mg_per_l`. |
 
-A repeated reading, reset or sample counts once, everywhere on the bill. That includes two real
-samples that agree in tower, date, substance and concentration, since nothing tells them apart.
-
 Numbers are exact, with up to 3 decimal places for volumes, 4 for concentrations, 6 for rates and 2
-for money and percentages. [NOTES.md](NOTES.md) has the finer rules.
+for money and percentages. An unknown field is refused, and so is an id that's repeated or unknown,
+even in an entry that's ignored for its date.
 
-**Meters as they're really read.** In [examples/as-read](examples/as-read), the tariff has
+A sample that's dated before the period's first date, or on or after its last, belongs to another bill
+and isn't used. A repeated reading, reset or sample counts once, everywhere on the bill. That includes
+two real samples that agree in tower, date, substance and concentration, since nothing tells them
+apart.
 
-    "reading_grace_days": 3,
-    "meter_tolerance_percent": 2,
+### Meters that are late, replaced or a little off
 
-and the site's plant meter shows 4,790 where its two intakes show 4,800. One of those reads 98,500 on
-June 29 and 1,500 on August 3, having rolled over:
+- If a meter has no reading on the period's first or last date, its nearest reading within the
+  tariff's days of grace is a *stand-in* for it. Nothing is prorated or estimated. The utility's own
+  meters get no grace, and neither do samples, but every other meter does.
+- If a register rolled over or was replaced, enter a *reset*, and the meter keeps its volume.
+- If submeters show more than their parent, by no more than the tariff's tolerance, they're *trimmed*
+  in proportion to fit it, and aren't put in doubt.
+
+[examples/as-read](examples/as-read) has all three. Its tariff gives 3 days of grace and a tolerance of
+2%, and the site's plant meter shows 4,790 where its two intakes show 4,800. One of those reads 98,500
+on June 29 and 1,500 on August 3, having rolled over:
 
     "resets": [{"meter": "in-A", "date": "2026-08-02", "from": 100000, "to": 0}]
 
@@ -65,44 +131,56 @@ Both towers keep their measured credit, and the notes on [the bill](examples/as-
     Note: meter in-A is trimmed to 2,993.750 kgal.
     Note: meter in-B is trimmed to 1,796.250 kgal.
 
-The same facts are in each read meter's row of `water_balance.supply` or `water_balance.drains`, in
-the `Bill` and in its JSON. A bill that was saved without these fields is read as having none.
-
-| Field | Meaning |
-|-|-|
-| `opening_stand_in`, `closing_stand_in` | The date of the reading that stands in, if one does. |
-| `reset_dates` | The date of each reset that applies, in order. |
-| `trimmed_to` | The volume that the bill uses, if a trim changed it. `metered` is always untrimmed. |
-
-**A reading on the day of a reset.** If it shows exactly that reset's `from`, it counts as the reset's
-`to`. So a meter that reads 86,400, and is replaced that day with a reset from 86,400 to 0, closes one
-period on its old register and opens the next at 0. This holds for every meter and date, including the
-opening one, where the reset still doesn't apply. If it gives two figures for one date, they're
-different readings, and the meter is unread.
+A meter can be read on the day of a reset. If the reading shows exactly that reset's `from`, it counts
+as the reset's `to`. So a meter that reads 86,400, and is replaced that day with a reset from 86,400
+to 0, closes one period on its old register and opens the next at 0. If that gives two figures for one
+date, they conflict, and the meter is unread.
 
 Any other reading on a reset's date is taken as the new register's. So if that meter was read at 86,399
 earlier in the day, enter 86,400 in its place, or you'll be billed for another 86,399.
 
-**The fallback's minimum.** A tower that gets the fallback is credited with the tariff's share of its
-intake, or with `fallback_credit_minimum` if that's more. A measured tower keeps its measured credit.
-If the minimum raised a credit, this comes directly after the note that says why the tower gets the
-fallback:
+## Three limits to watch for
+
+The program can't tell these from sound input. The figures are for the example tariff, and a site like
+the one in examples/as-read whose meters agree, which comes to 32,589.04.
+
+**A rollover that's entered under two dates counts twice.** Say that the utility's meter reads 98,000
+and then 3,200, and its reset from 100,000 to 0 is dated both July 14 and July 15. The supply is then
+105,200 in place of 5,200, and the bill is 1,187,589.04. Both resets are noted, with no warning. So
+enter each reset under one date, and check that every reset in the bill's notes really happened.
+
+**A check meter with no `tower` turns drainage into credit.** A submeter doesn't inherit its parent's
+tower. If tower A's drain meter shows 600, and a second meter on the same pipe is entered inside it
+and shows 590, A's drainage is only 10. It's credited with 2,990 in place of 2,400, and the bill falls
+to 27,957.21. The bill warns only if the drains then show more than the supply less the credits. So
+give a check meter the same `tower` as the meter that it checks.
+
+**A late stand-in can overfill its parent, and cost another tower its credit.** Say that the tolerance
+is 2%, and tower A's intake is closed on August 4, with three more days' water on it. With 3 days of
+grace, the two intakes no longer fit in the plant's meter, so both towers get the fallback and the
+bill is 51,983.42. With no grace, A gets nothing but B stays measured, and it's 49,749.04. So read a
+meter and its submeters on the same day. If a bill notes a stand-in, and a meter that shows less than
+its submeters do, compare the dates of their readings before you pay it.
+
+## The bill's notes and warnings
+
+The notes say which meters had a stand-in, a reset or a trim, which are in doubt, and why each tower
+gets the fallback. If the minimum raised a tower's credit, that's noted directly after its fallback:
 
     Note: the tariff's minimum raises tower B's credit from 450.000 to 500.000 kgal.
 
-The two volumes are `credit_raised_from` and `credit`, in the tower's row of `water_balance.towers`.
-The first is absent if the credit wasn't raised, and from bills that were saved before it existed.
+A program needn't parse those notes. In the `Bill` and in its JSON, each meter has a row in
+`water_balance.supply` or `water_balance.drains`, and each tower has one in `water_balance.towers`.
 
-No tower is credited with more than its metered intake, even to reach the minimum. With a minimum of
-500, a tower that took in 300 gets 300, and one whose only intake meter is unread gets nothing.
+| Field | Meaning |
+|-|-|
+| A meter's `opening_stand_in`, `closing_stand_in` | The date of the reading that stands in, if one does. |
+| A meter's `reset_dates` | The date of each reset that applies, in order. |
+| A meter's `trimmed_to` | The volume that the bill uses, if a trim changed it. `metered` is always untrimmed. |
+| A tower's `credit_raised_from` | What its `credit` would have been, if the minimum raised it. |
 
-A tower whose drain meters are in doubt is surcharged on the intake that it isn't credited with, up
-to a *ceiling*: the water that its own drain meters, or those downstream, leave room for. The readings
-can't say how two unread towers split an outfall. Each gets its own ceiling, so together they can be
-surcharged on more than the outfall shows.
-
-**Warnings** end the bill's notes, in this order, and change no figure. Each has a field in the `Bill`
-and in its JSON. A bill that was saved without these fields is read as having no warnings.
+*Warnings* point out figures that follow the rules but look wrong. They end the notes, in the order of
+this table. They change no figure, so a drain meter that didn't move costs no credit.
 
 | Field | The bill warns if |
 |-|-|
@@ -131,14 +209,28 @@ pub fn amount_due(site_json: Str, tariff_json: Str) -> Text {
 
 `calculate` fails with a `SiteError` or with `TooLarge`. `render` lays a bill out as text.
 
-A `Bill` can be saved as JSON and read back. Reading refuses one whose lines don't add up to its total,
-or whose depths can't be those of nested meters: in each list of meters the first row's `depth` is 0,
-and no row is more than one deeper than the row before it. Not every altered figure is noticed.
+A `Bill` can be saved as JSON and read back. One that was saved before a field in the two tables above
+existed is read as having no such note or warning. Reading refuses a bill whose lines don't add up to
+its total, or whose depths can't be those of nested meters: in each list of meters the first row's
+`depth` is 0, and no row is more than one deeper than the row before it. Not every altered figure is
+noticed.
 
 ## What's proved
 
-These hold for every bill that `calculate` returns. They start from the `Site` and the `Tariff`, and
-end at the `Bill`.
+If you pay the bill, this is what you can rely on. The compiler has proved, for every site and tariff,
+that no tower is credited with more water than its meters say it took in, and that water which passes
+through several meters is counted once. A tower with missing or contradictory readings gets only the
+fallback. You're surcharged only on the excess over a limit. Each line is its quantity times its rate,
+and the lines add up to the total.
+
+The proofs are about the readings, and not the real water. A wrong reading that fits with all the
+others can't be noticed, and is billed as it stands. Where meters contradict each other, a fallback
+can rest on the wrong one, and so exceed the real intake. Drains that show too much for the site as a
+whole bring a warning, and cost no credit. With stand-ins, a tower's intake and drainage can cover
+different days, so its credit can exceed what entered it in the period itself.
+
+The full list follows. It holds for every bill that `calculate` returns, and so starts from the `Site`
+and the `Tariff` and ends at the `Bill`. Reading the files and printing the bill are only tested.
 
 **Readings**
 
@@ -227,13 +319,9 @@ end at the `Bill`.
 - A site is refused if it has no supply meter, repeats an id, names an unknown tower or meter, or has
   an unread utility meter. The only other refusal is `TooLarge`.
 
-The proofs are about the readings, and not the real water. A wrong reading that fits with all the
-others can't be noticed, and is billed as it stands. Where meters contradict each other, a fallback
-can rest on the wrong one, and so exceed the real intake. Drains that show too much for the site as a
-whole bring a warning, and cost no credit. With stand-ins, a tower's intake and drainage can cover
-different days, so its credit can exceed what entered it in the period itself.
-
 ## What's only tested
+
+Tests check these, on examples or on generated sites, and no proof covers them.
 
 - That the bill matches the real flows. Generated sites are checked against theirs, with sound
   readings, with lost, conflicting and backward ones, and with one meter that shows a wrong volume.
@@ -256,6 +344,8 @@ different days, so its credit can exceed what entered it in the period itself.
 - That another project can add the library and call it.
 
 ## What's checked as it runs
+
+The program checks these on every run, and refuses what fails.
 
 - Each number's range, that the period ends after it starts, that the water blocks go up from 0, and
   that no substance has two limits. These are checked when a value is read or built.
