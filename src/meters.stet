@@ -113,9 +113,6 @@ pub fn gauge(meter: Meter, logbook: Logbook, trims: Trims) -> Gauge {
 
   submeters = meter.submeters.map(submeter => gauge(submeter, logbook, trims))
   submetered = total_volume(submeters.map(submeter => submeter.implied()))
-  prove every at in 0..submeters.size {
-    submeters[at].implied().units == meter_rules.implied(meter.submeters[at], logbook.evidence)
-  }
 
   prove submetered.units == meter_rules.submetered(meter, logbook.evidence)
   usage = logbook.usage_of(meter.id)

@@ -75,6 +75,8 @@ proof fn same_readings_are_as_near(
   claim nearest_date(first, period.end, grace_days) == nearest_date(second, period.end, grace_days)
 
   same_date_is_nearest(first, second, period.start, grace_days)
+
+  // The closing reading is chosen in the same way.
   same_date_is_nearest(first, second, period.end, grace_days)
 }
 
