@@ -96,7 +96,7 @@ The site is a JSON file like [this example](examples/site.json), with these fiel
 | `supply_meters` | The utility's meters. A meter has an `id`, and may have `submeters` and a `tower`. The water that passes through it, and through none of its submeters, belongs to that tower. |
 | `drain_meters` | Meters of the same form, on the towers' drains. Here a parent is downstream of its submeters. |
 | `readings` | Each has a `meter`, a `date` and the cumulative `register`. |
-| `resets` | Optional. A register that rolled over or was replaced has a `meter`, a `date`, the old register's last figure `from`, and the new one's first `to`. |
+| `resets` | Optional, for registers that rolled over or were replaced. Each has a `meter`, a `date`, the old register's last figure `from`, and the new one's first `to`. |
 | `samples` | Each has a `tower`, a `date`, a `substance` and `mg_per_l`. |
 
 Numbers are exact, with up to 3 decimal places for volumes, 4 for concentrations, 6 for rates and 2
@@ -141,8 +141,8 @@ earlier in the day, enter 86,400 in its place, or you'll be billed for another 8
 
 ## Three limits to watch for
 
-The program can't tell these from sound input. The figures are for the example tariff, and a site like
-the one in examples/as-read whose meters agree, which comes to 32,589.04.
+Each of these follows the rules, but can cost someone money. The figures are for the example tariff,
+and a site like the one in examples/as-read whose meters agree, which comes to 32,589.04.
 
 **A rollover that's entered under two dates counts twice.** Say that the utility's meter reads 98,000
 and then 3,200, and its reset from 100,000 to 0 is dated both July 14 and July 15. The supply is then
@@ -321,7 +321,7 @@ and the `Tariff` and ends at the `Bill`. Reading the files and printing the bill
 
 ## What's only tested
 
-Tests check these, on examples or on generated sites, and no proof covers them.
+These are checked only by tests, on examples or on generated sites.
 
 - That the bill matches the real flows. Generated sites are checked against theirs, with sound
   readings, with lost, conflicting and backward ones, and with one meter that shows a wrong volume.
@@ -345,7 +345,7 @@ Tests check these, on examples or on generated sites, and no proof covers them.
 
 ## What's checked as it runs
 
-The program checks these on every run, and refuses what fails.
+The program checks these each time, and refuses what fails.
 
 - Each number's range, that the period ends after it starts, that the water blocks go up from 0, and
   that no substance has two limits. These are checked when a value is read or built.
